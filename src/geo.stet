@@ -1,0 +1,32 @@
+// Places on the map, and the trips between them.
+import math { pi }
+
+const earth_radius_miles = 3958.8
+const microdegrees_per_degree = 1_000_000.0
+const miles_per_microdegree = earth_radius_miles * pi / 180.0 / microdegrees_per_degree
+
+pub type Miles = Decimal(2)
+
+// Coordinates are in millionths of a degree, which is about four inches.
+pub type Latitude = Int where -90_000_000 <= it <= 90_000_000
+pub type Longitude = Int where -180_000_000 <= it <= 180_000_000
+pub data Point { latitude: Latitude, longitude: Longitude }
+
+// Reads decimal degrees, such as -83.0458.
+pub fn parse_microdegrees(text: Str) -> Int? {
+  degrees = try text.to_float()
+  (degrees * microdegrees_per_degree).round().to_int()
+}
+
+// Returns the length of a one-way trip along a street grid. It's rounded up, so that rounding never
+// brings a trip under a limit.
+pub fn trip(from: Point, to: Point) -> Miles {
+  north = (from.latitude - to.latitude).abs()
+  apart = (from.longitude - to.longitude).abs()
+  east = min(apart, 360_000_000 - apart)
+
+  // Meridians draw together toward the poles.
+  middle = F64(from.latitude + to.latitude) / 2.0 / microdegrees_per_degree
+  miles = (F64(north) + F64(east) * middle.to_radians().cos()) * miles_per_microdegree
+  Miles.units((miles * 100.0).ceil().to_int() else panic("a trip on Earth has a finite length"))
+}
