@@ -1,0 +1,11 @@
+// What the staff supply: who needs diapers, who is willing to host, and how far a trip may be.
+import ./geo { Miles, Point }
+
+pub type Families = Int where 0 <= it <= u32.max_value()
+
+pub data Neighborhood { name: Text, at: Point, families: Families }
+
+// `capacity` is the most families that a stop here can serve. A pinned host always has a stop.
+pub data Host { name: Text, at: Point, capacity: Families, is_pinned: Bool }
+
+pub data City { neighborhoods: List<Neighborhood>, hosts: List<Host>, max_trip: Miles }

@@ -1,0 +1,61 @@
+import ./city { Host }
+import ./towns { home, host, random_city }
+
+fn assign_to_hosts(city: City) -> Flow {
+  assign(city, city.hosts.map(site => Stop { at: site.at, capacity: site.capacity }))
+}
+
+test "a neighborhood is split when its nearest stop fills up" {
+  city = City { neighborhoods: [home(0, 10)], hosts: [host(2, 9), host(1, 6)], max_trip: 5 }
+  expect assign_to_hosts(city) == Flow {
+    assignments: [
+      Assignment { neighborhood: 0, stop: 0, families: 4, trip: 2 },
+      Assignment { neighborhood: 0, stop: 1, families: 6, trip: 1 },
+    ],
+    unserved: [0],
+  }
+}
+
+test "families go farther to make room for those with no other stop in reach" {
+  hosts: List<Host> = [host(2, 5), host(5, 5)]
+  city = City { neighborhoods: [home(2, 5), home(0, 5)], hosts, max_trip: 3 }
+  expect score(assign_to_hosts(city).assignments) == Score { served: 10, travel: 2500 }
+}
+
+test "a trip may be as long as the limit, and no longer" {
+  city = City { neighborhoods: [home(0, 5)], hosts: [host(3, 9)], max_trip: 3 }
+  expect assign_to_hosts(city).unserved == [0]
+  expect assign_to_hosts(City { ..city, max_trip: 2.99 }).unserved == [5]
+}
+
+test "a short load goes to the nearest families" {
+  city = City { neighborhoods: [home(3, 5), home(1, 5)], hosts: [host(0, 7)], max_trip: 9 }
+  expect assign_to_hosts(city).unserved == [3, 0]
+  expect assign(city, []).unserved == [5, 5]
+}
+
+// Tries every stop, and no stop, for each family in turn.
+fn best_by_trial(city: City, families: [Point], edit room: List<Int>) -> (Int, Int) {
+  family = families.first() else return (0, 0)
+  var best = best_by_trial(city, families[1..], edit room)
+  for stop, site in city.hosts {
+    trip = geo.trip(family, site.at)
+    if room[stop] == 0 or trip > city.max_trip { continue }
+    room[stop] -= 1
+    (served, travel) = best_by_trial(city, families[1..], edit room)
+    room[stop] += 1
+    if (served + 1, -travel - trip.units) > (best.0, -best.1) {
+      best = (served + 1, travel + trip.units)
+    }
+  }
+
+  best
+}
+
+test "no way of assigning the families is better" {
+  city = random_city(u64(each(0..500)), max_homes: 4, max_hosts: 3, max_families: 2)
+  families = city.neighborhoods.flat_map(place => List.filled(place.families, place.at))
+  var room = city.hosts.map(site => Int(site.capacity))
+  (served, travel) = best_by_trial(city, families, edit room)
+  expect score(assign_to_hosts(city).assignments) == Score { served, travel }
+}
