@@ -1,0 +1,120 @@
+// A plan is a choice of hosts, with the families assigned to them. Only this module can make one,
+// and every plan keeps the rules that are claimed below.
+import ./city { City, Families }
+import ./flow { Assignment, Flow, Score, Stop }
+import ./geo
+
+// `stops` has the position of each stop's host in the city's list.
+pub type Plan {
+  pub readonly city: read City,
+  pub readonly stops: List<Size>,
+  pub readonly flow: Flow,
+}
+  claim are_at_hosts(@city, @stops)
+  claim keeps_pins(@city, @stops)
+  claim trips_are_within_limit(@city, @stops, @flow)
+  claim counts_every_family(@city, @flow)
+  claim loads_fit(@city, @stops, @flow)
+
+// Every stop is at a listed host, and no host has two.
+pub spec fn are_at_hosts(city: City, stops: [Size]) -> Bool {
+  (every host in stops { host < city.hosts.size })
+    and (every i in 0..stops.size {
+      every j in 0..i { stops[i] != stops[j] }
+    })
+}
+
+// Every pinned host has a stop.
+pub spec fn keeps_pins(city: City, stops: [Size]) -> Bool {
+  every host in 0..city.hosts.size {
+    if city.hosts[host].is_pinned { stops.has(host) }
+  }
+}
+
+// Each assignment gives the true trip from its neighborhood to its host, which is within the limit.
+spec fn trips_are_within_limit(city: City, stops: [Size], assigned: Flow) -> Bool {
+  every sent in assigned.assignments {
+    city.neighborhoods.get(sent.neighborhood) is some(home)
+      and stops.get(sent.stop) is some(position)
+      and city.hosts.get(position) is some(host)
+      and sent.trip == geo.trip(home.at, host.at)
+      and sent.trip <= city.max_trip
+  }
+}
+
+// A neighborhood's assigned and unserved families add up to all of its families.
+spec fn counts_every_family(city: City, assigned: Flow) -> Bool {
+  assigned.unserved.size == city.neighborhoods.size and every home in 0..city.neighborhoods.size {
+    assigned.assignments.sum(sent => if sent.neighborhood == home { sent.families } else { 0 })
+        + assigned.unserved[home]
+      == city.neighborhoods[home].families
+  }
+}
+
+// No stop is sent more families than its host's capacity.
+spec fn loads_fit(city: City, stops: [Size], assigned: Flow) -> Bool {
+  every stop in 0..stops.size {
+    city.hosts.get(stops[stop]) is some(host)
+      and assigned.assignments.sum(sent => if sent.stop == stop { sent.families } else { 0 })
+        <= host.capacity
+  }
+}
+
+// Assigns the city's families to stops at these hosts.
+pub fn Plan.new(city: City, take stops: List<Size>) -> Plan {
+  proved require are_at_hosts(city, stops), keeps_pins(city, stops)
+  claim result.city == city and result.stops == old stops
+
+  sites = stops.map(host => Stop { at: city.hosts[host].at, capacity: city.hosts[host].capacity })
+  assigned = flow.assign(city, sites)
+  if not is_valid(city, stops, assigned) { panic("the least-cost flow broke a rule") }
+  Plan { city, stops, flow: assigned }
+}
+
+// Nothing is proved about how a flow is found, so each one is checked before it becomes a plan.
+fn is_valid(city: City, stops: [Size], assigned: Flow) -> Bool {
+  proved require are_at_hosts(city, stops)
+  claim if result { trips_are_within_limit(city, stops, assigned) }
+  claim if result { counts_every_family(city, assigned) }
+  claim if result { loads_fit(city, stops, assigned) }
+
+  homes = city.neighborhoods
+  var served = List.filled(homes.size, 0), loads = List.filled(stops.size, 0)
+  for done, next in assigned.assignments {
+    invariant served.size == homes.size and loads.size == stops.size
+    invariant every home in 0..homes.size {
+      served[home] == assigned.assignments[..done].sum(sent => if sent.neighborhood == home {
+        sent.families
+      } else {
+        0
+      })
+    }
+
+    invariant every stop in 0..stops.size {
+      loads[stop] == assigned.assignments[..done].sum(sent => if sent.stop == stop {
+        sent.families
+      } else {
+        0
+      })
+    }
+
+    if next.neighborhood >= homes.size or next.stop >= stops.size { return false }
+    trip = geo.trip(homes[next.neighborhood].at, city.hosts[stops[next.stop]].at)
+    if next.trip != trip or trip > city.max_trip { return false }
+    served[next.neighborhood] += next.families
+    loads[next.stop] += next.families
+  }
+
+  if assigned.unserved.size != homes.size { return false }
+  for home in 0..homes.size {
+    if served[home] + assigned.unserved[home] != homes[home].families { return false }
+  }
+
+  for stop, host in stops {
+    if loads[stop] > city.hosts[host].capacity { return false }
+  }
+
+  true
+}
+
+pub fn Plan.score(self) -> Score { flow.score(@flow.assignments) }
