@@ -8,8 +8,10 @@ const miles_per_microdegree = earth_radius_miles * pi / 180.0 / microdegrees_per
 pub type Miles = Decimal(2)
 
 // Coordinates are in millionths of a degree, which is about four inches.
-pub type Latitude = Int where -90_000_000 <= it <= 90_000_000
-pub type Longitude = Int where -180_000_000 <= it <= 180_000_000
+pub const max_latitude = 90_000_000
+pub const max_longitude = 180_000_000
+pub type Latitude = Int where -max_latitude <= it <= max_latitude
+pub type Longitude = Int where -max_longitude <= it <= max_longitude
 pub data Point { latitude: Latitude, longitude: Longitude }
 
 // Reads decimal degrees, such as -83.0458.
@@ -23,7 +25,7 @@ pub fn parse_microdegrees(text: Str) -> Int? {
 pub fn trip(from: Point, to: Point) -> Miles {
   north = (from.latitude - to.latitude).abs()
   apart = (from.longitude - to.longitude).abs()
-  east = min(apart, 360_000_000 - apart)
+  east = min(apart, 2 * max_longitude - apart)
 
   // Meridians draw together toward the poles.
   middle = F64(from.latitude + to.latitude) / 2.0 / microdegrees_per_degree
