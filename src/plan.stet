@@ -60,13 +60,16 @@ spec fn loads_fit(city: City, stops: [Size], assigned: Flow) -> Bool {
   }
 }
 
+pub fn sites(city: City, stops: [Size]) -> List<Stop> {
+  stops.map(host => Stop { at: city.hosts[host].at, capacity: city.hosts[host].capacity })
+}
+
 // Assigns the city's families to stops at these hosts.
 pub fn Plan.new(city: City, take stops: List<Size>) -> Plan {
   proved require are_at_hosts(city, stops), keeps_pins(city, stops)
   claim result.city == city and result.stops == old stops
 
-  sites = stops.map(host => Stop { at: city.hosts[host].at, capacity: city.hosts[host].capacity })
-  assigned = flow.assign(city, sites)
+  assigned = flow.assign(city, sites(city, stops))
   if not is_valid(city, stops, assigned) { panic("the least-cost flow broke a rule") }
   Plan { city, stops, flow: assigned }
 }
@@ -118,3 +121,15 @@ fn is_valid(city: City, stops: [Size], assigned: Flow) -> Bool {
 }
 
 pub fn Plan.score(self) -> Score { flow.score(@flow.assignments) }
+
+// Returns the hosts that have no stop.
+pub fn free_hosts(city: City, stops: [Size]) -> List<Size> {
+  claim every host in result { host < city.hosts.size and not stops.has(host) }
+
+  var free = List<Size>()
+  for host in 0..city.hosts.size {
+    if not stops.has(host) { free.push(host) }
+  }
+
+  free
+}
