@@ -9,3 +9,5 @@ pub data Neighborhood { name: Text, at: Point, families: Families }
 pub data Host { name: Text, at: Point, capacity: Families, is_pinned: Bool }
 
 pub data City { neighborhoods: List<Neighborhood>, hosts: List<Host>, max_trip: Miles }
+
+pub fn City.pinned_count(self) -> Size { @hosts.count(host => host.is_pinned) }

@@ -15,10 +15,10 @@ pub data Flow { assignments: List<Assignment>, unserved: List<Families> }
 // `travel` is the sum of every served family's trip, in hundredths of a mile.
 pub data Score { served: Int, travel: i128 }
 
-// Serving one more family outweighs any amount of travel.
-pub fn Score.beats(self, other: Score) -> Bool {
-  @served > other.served or (@served == other.served and @travel < other.travel)
-}
+// Higher is better. Serving one more family outweighs any amount of travel.
+pub fn Score.rank(self) -> (Int, i128) { (@served, -@travel) }
+
+pub fn Score.beats(self, other: Score) -> Bool { @rank() > other.rank() }
 
 pub fn score(assignments: [Assignment]) -> Score {
   var total = Score { served: 0, travel: 0 }

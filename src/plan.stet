@@ -1,12 +1,12 @@
 // A plan is a choice of hosts, with the families assigned to them. Only this module can make one,
 // and every plan keeps the rules that are claimed below.
-import ./city { City, Families }
+import ./city { City, Families, Host }
 import ./flow { Assignment, Flow, Score, Stop }
 import ./geo
 
 // `stops` has the position of each stop's host in the city's list.
 pub type Plan {
-  pub readonly city: read City,
+  pub readonly city: Frozen<City>,
   pub readonly stops: List<Size>,
   pub readonly flow: Flow,
 }
@@ -65,7 +65,7 @@ pub fn sites(city: City, stops: [Size]) -> List<Stop> {
 }
 
 // Assigns the city's families to stops at these hosts.
-pub fn Plan.new(city: City, take stops: List<Size>) -> Plan {
+pub fn Plan.new(city: Frozen<City>, take stops: List<Size>) -> Plan {
   proved require are_at_hosts(city, stops), keeps_pins(city, stops)
   claim result.city == city and result.stops == old stops
 
@@ -121,6 +121,25 @@ fn is_valid(city: City, stops: [Size], assigned: Flow) -> Bool {
 }
 
 pub fn Plan.score(self) -> Score { flow.score(@flow.assignments) }
+
+pub fn Plan.host(self, stop: Size) -> read Host { @city.hosts[@stops[stop]] }
+
+pub fn Plan.with_stop_at(self, host: Size) -> Plan {
+  proved require host < @city.hosts.size and not @stops.has(host)
+  claim result.city == @city and result.stops == @stops + [host]
+
+  Plan.new(@city, @stops + [host])
+}
+
+pub fn Plan.with_stop_moved(self, stop: Size, host: Size) -> Plan {
+  proved require stop < @stops.size and not @host(stop).is_pinned
+  proved require host < @city.hosts.size and not @stops.has(host)
+  claim result.city == @city and result.stops.size == @stops.size
+
+  var stops = @stops
+  stops[stop] = host
+  Plan.new(@city, stops)
+}
 
 // Returns the hosts that have no stop.
 pub fn free_hosts(city: City, stops: [Size]) -> List<Size> {

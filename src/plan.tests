@@ -17,7 +17,7 @@ fn accepts(take assignments: List<Assignment>, take unserved: List<Families>) ->
 
 test "a plan assigns families to the chosen hosts" {
   city = two_homes()
-  expect Plan.new(city, [2, 0]).flow
+  expect Plan.new(Frozen.of(city), [2, 0]).flow
     == Flow { assignments: [from_west, from_east], unserved: [1, 0] }
 }
 

@@ -11,7 +11,7 @@ fn two_clusters() -> City {
 
 test "stops drift to the medians, and settle on the nearest hosts" {
   city = two_clusters()
-  start = Plan.new(city, [0, 1])
+  start = Plan.new(Frozen.of(city), [0, 1])
   expect drift(start).map(site => site.at) == [point(1), point(21)]
   expect relocate(start).stops == [2, 3]
 }
@@ -19,7 +19,7 @@ test "stops drift to the medians, and settle on the nearest hosts" {
 test "a pinned stop neither drifts nor settles elsewhere" {
   var city = two_clusters()
   city.hosts[0].is_pinned = true
-  start = Plan.new(city, [0, 1])
+  start = Plan.new(Frozen.of(city), [0, 1])
   expect drift(start).map(site => site.at) == [point(9), point(21)]
   expect relocate(start).stops == [0, 3]
 }
@@ -31,12 +31,12 @@ test "a stop moves again when its users change" {
     max_trip: 3,
   }
 
-  expect drift(Plan.new(city, [0]))[0].at == point(6)
+  expect drift(Plan.new(Frozen.of(city), [0]))[0].at == point(6)
 }
 
 test "a stop doesn't drift to a median that serves fewer families" {
   city = City { neighborhoods: [home(0, 9), home(4, 1)], hosts: [host(2, 50)], max_trip: 2 }
-  expect drift(Plan.new(city, [0]))[0].at == point(2)
+  expect drift(Plan.new(Frozen.of(city), [0]))[0].at == point(2)
 }
 
 test "two stops that want the same host don't both get it" {
@@ -46,5 +46,5 @@ test "two stops that want the same host don't both get it" {
     max_trip: 30,
   }
 
-  expect relocate(Plan.new(city, [0, 1])).stops == [2, 3]
+  expect relocate(Plan.new(Frozen.of(city), [0, 1])).stops == [2, 3]
 }

@@ -1,0 +1,89 @@
+// Chooses hosts for each number of stops. It's a local search, so it may miss the very best choice.
+import parallel
+import ./city { City }
+import ./plan { Plan, are_at_hosts, keeps_pins }
+import ./relocate { relocate }
+
+// Returns a plan for each number of stops, from just the pinned ones up to `most`. Each grows out
+// of the one before, so it never serves fewer families, and none of them depends on `most`.
+pub fn plans_up_to(city: City, most: Size) -> List<Plan> {
+  require city.pinned_count() <= most <= city.hosts.size
+  claim result.size == most - city.pinned_count() + 1
+  claim every added, found in result {
+    found.city == Frozen.of(city) and found.stops.size == city.pinned_count() + added
+  }
+
+  var plans: List<Plan> = [Plan.new(Frozen.of(city), pinned_hosts(city))]
+  for last in 0..most - city.pinned_count() { plans.push(grow(plans[last])) }
+  plans
+}
+
+fn pinned_hosts(city: City) -> List<Size> {
+  claim are_at_hosts(city, result)
+    and keeps_pins(city, result)
+    and result.size == city.pinned_count()
+
+  var pinned = List<Size>()
+  for position, host in city.hosts {
+    if host.is_pinned { pinned.push(position) }
+  }
+
+  pinned
+}
+
+// Adds one stop, and lets the others move to make the most of it.
+fn grow(start: Plan) -> Plan {
+  claim result.city == start.city and result.stops.size == start.stops.size + 1
+
+  added = add_best_host(start)
+  settled = relocate(added)
+  from_settled = swap_hosts(settled)
+  if settled.stops == added.stops { return from_settled }
+
+  // Settling can lose ground, so the plan from before it has to compete too.
+  from_added = swap_hosts(added)
+  if from_added.score().beats(from_settled.score()) { from_added } else { from_settled }
+}
+
+fn add_best_host(start: Plan) -> Plan {
+  claim result.city == start.city and result.stops.size == start.stops.size + 1
+
+  free = plan.free_hosts(start.city, start.stops)
+  scores = parallel.map(free, host => start.with_stop_at(host).score())
+  best = scores.find_max_by(score => score.rank())
+    else panic("there are at least as many hosts as stops")
+  start.with_stop_at(free[best])
+}
+
+// Moves one stop at a time to the free host that helps most, until none does. This mends what a
+// median can't see: the hosts' capacities, and the families that no stop reaches yet.
+fn swap_hosts(start: Plan) -> Plan {
+  claim result.city == start.city and result.stops.size == start.stops.size
+
+  var current = start, stop: Size = 0, untried = start.stops.size
+  while untried > 0 {
+    if better_host(current, stop) is some(moved) {
+      current = moved
+      untried = start.stops.size
+    }
+
+    untried -= 1
+    stop = (stop + 1) % start.stops.size
+  }
+
+  current
+}
+
+// Returns the plan with this stop at the best free host, if it may move and that's an improvement.
+fn better_host(start: Plan, stop: Size) -> Plan? {
+  require stop < start.stops.size
+  claim if result is some(moved) {
+    moved.city == start.city and moved.stops.size == start.stops.size
+  }
+
+  if start.host(stop).is_pinned { return none }
+  free = plan.free_hosts(start.city, start.stops)
+  scores = parallel.map(free, host => start.with_stop_moved(stop, host).score())
+  best = try scores.find_max_by(score => score.rank())
+  if scores[best].beats(start.score()) { start.with_stop_moved(stop, free[best]) } else { none }
+}

@@ -1,0 +1,74 @@
+import ./flow { Score }
+import ./towns { home, host, random_city }
+
+fn score_at(city: City, stops: [Size]) -> Score {
+  flow.score(flow.assign(city, plan.sites(city, stops)).assignments)
+}
+
+test "the first stop moves aside for the second" {
+  city = City {
+    neighborhoods: [home(0, 9), home(5, 2), home(10, 9)],
+    hosts: [host(0, 50), host(5, 50), host(10, 50)],
+    max_trip: 30,
+  }
+
+  expect plans_up_to(city, 3).map(found => "{found.stops.sorted()}")
+    == ["[]", "[1]", "[0, 2]", "[0, 1, 2]"]
+}
+
+test "a roomy host is chosen over a small one at the median" {
+  city = City { neighborhoods: [home(0, 40)], hosts: [host(0, 10), host(2, 40)], max_trip: 3 }
+  expect plans_up_to(city, 1)[1].stops == [1]
+}
+
+test "a pinned stop stays where nobody can reach it" {
+  city = City {
+    neighborhoods: [home(0, 40)],
+    hosts: [host(0, 50), host(9, 50, is_pinned: true)],
+    max_trip: 3,
+  }
+
+  expect plans_up_to(city, 2).map(found => "{found.stops}") == ["[1]", "[1, 0]"]
+}
+
+test "no added stop and no single move would do better" (seed: u64) {
+  city = random_city(seed, max_homes: 10, max_hosts: 7, max_families: 30)
+  plans = plans_up_to(city, city.hosts.size)
+  for position, found in plans {
+    for free in 0..city.hosts.size {
+      if found.stops.has(free) { continue }
+      next = plans[position + 1].score()
+      expect not found.score().beats(next)
+      expect not score_at(city, found.stops + [free]).beats(next)
+      for closed in found.stops {
+        if city.hosts[closed].is_pinned { continue }
+        expect not score_at(city, found.stops.filter(open => open != closed) + [free])
+          .beats(found.score())
+      }
+    }
+  }
+}
+
+fn best_of_every_choice(city: City, count: Size) -> Score {
+  var best = Score { served: 0, travel: 0 }
+  for mask in 0..(1 << city.hosts.size) {
+    var stops = List<Size>()
+    for position, site in city.hosts {
+      if site.is_pinned or ((mask >> position) & 1) == 1 { stops.push(position) }
+    }
+
+    if stops.size != count { continue }
+    score = score_at(city, stops)
+    if score.beats(best) { best = score }
+  }
+
+  best
+}
+
+// A local search can't promise this of every city, but a change that loses one of these is worse.
+test "in 300 small cities, the search matches the best of every choice of hosts" {
+  city = random_city(u64(each(0..300)), max_homes: 12, max_hosts: 9, max_families: 30)
+  for found in plans_up_to(city, city.hosts.size) {
+    expect found.score() == best_of_every_choice(city, found.stops.size)
+  }
+}
