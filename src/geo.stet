@@ -14,8 +14,11 @@ pub type Latitude = Int where -max_latitude <= it <= max_latitude
 pub type Longitude = Int where -max_longitude <= it <= max_longitude
 pub data Point { latitude: Latitude, longitude: Longitude }
 
+pub fn parse_latitude(text: Str) -> Latitude? { Latitude.of(try parse_microdegrees(text)) }
+pub fn parse_longitude(text: Str) -> Longitude? { Longitude.of(try parse_microdegrees(text)) }
+
 // Reads decimal degrees, such as -83.0458.
-pub fn parse_microdegrees(text: Str) -> Int? {
+fn parse_microdegrees(text: Str) -> Int? {
   degrees = try text.to_float()
   (degrees * microdegrees_per_degree).round().to_int()
 }
