@@ -1,0 +1,102 @@
+// Words a plan for the staff.
+import unicode
+import ./city { Neighborhood }
+import ./flow { Assignment }
+import ./geo
+import ./plan { Plan }
+
+table Obstacle     | explanation: Str {
+  no_host_in_reach | "no listed host is within the limit"
+  no_stop_in_reach | "no stop is within the limit"
+  stops_are_full   | "the stops within the limit are full"
+}
+
+pub fn describe(chosen: Plan) -> Text {
+  var sections: List<Text> = [summary(chosen), stops(chosen)]
+  if not chosen.flow.assignments.is_empty() { sections.push(assignments(chosen)) }
+  if chosen.flow.unserved.any(families => families > 0) { sections.push(unserved(chosen)) }
+  sections.join("\n")
+}
+
+fn summary(chosen: Plan) -> Text {
+  sent = chosen.flow.assignments
+  rows: List<List<Text>> = [
+    ["Families served", chosen.score().served.with_commas()],
+    ["Families unserved", chosen.flow.unserved.sum().with_commas()],
+    ["Average trip", average_trip(sent)],
+    ["Longest trip", longest_trip(sent)],
+    ["Trip limit", "{chosen.city.max_trip}"],
+  ]
+  title = "Plan for {chosen.stops.size.with_noun("stop")} (trips are in miles, one way)"
+  section(title, rows, [:left, :right])
+}
+
+fn stops(chosen: Plan) -> Text {
+  var rows: List<List<Text>> = [["Host", "Families", "Capacity", "Average", "Longest", "Pinned"]]
+  for stop in 0..chosen.stops.size {
+    host = chosen.host(stop)
+    sent = chosen.flow.assignments.filter(assignment => assignment.stop == stop)
+    rows.push([
+      host.name,
+      flow.score(sent).served.with_commas(),
+      host.capacity.with_commas(),
+      average_trip(sent),
+      longest_trip(sent),
+      if host.is_pinned { "yes" } else { "no" },
+    ])
+  }
+
+  section("Stops", rows, [:left, :right, :right, :right, :right])
+}
+
+fn assignments(chosen: Plan) -> Text {
+  var rows: List<List<Text>> = [["Neighborhood", "Families", "Trip", "Stop"]]
+  for sent in chosen.flow.assignments {
+    home = chosen.city.neighborhoods[sent.neighborhood]
+    rows.push([home.name, sent.families.with_commas(), "{sent.trip}", chosen.host(sent.stop).name])
+  }
+
+  section("Assignments", rows, [:left, :right, :right])
+}
+
+fn unserved(chosen: Plan) -> Text {
+  var rows: List<List<Text>> = [["Neighborhood", "Families", "Why"]]
+  for position, home in chosen.city.neighborhoods {
+    families = chosen.flow.unserved[position]
+    if families > 0 {
+      rows.push([home.name, families.with_commas(), obstacle(chosen, home).explanation])
+    }
+  }
+
+  section("Unserved", rows, [:left, :right])
+}
+
+fn obstacle(chosen: Plan, home: Neighborhood) -> Obstacle {
+  in_reach = chosen.city.hosts.map(host => geo.trip(home.at, host.at) <= chosen.city.max_trip)
+  if chosen.stops.any(host => in_reach[host]) { return :stops_are_full }
+  if in_reach.has(true) { :no_stop_in_reach } else { :no_host_in_reach }
+}
+
+// The average is over the served families, to the nearest hundredth.
+fn average_trip(sent: [Assignment]) -> Text {
+  total = flow.score(sent)
+  if total.served == 0 { return "-" }
+  miles((2 * total.travel + total.served) / (2 * total.served))
+}
+
+fn longest_trip(sent: [Assignment]) -> Text {
+  longest = sent.max_by(assignment => assignment.trip) else return "-"
+  "{longest.trip}"
+}
+
+// A total of many trips may not fit in a `Miles`.
+fn miles(hundredths: i128) -> Text {
+  require hundredths >= 0
+
+  "{hundredths / 100}.{Int(hundredths % 100).zero_pad(2)}".with_commas()
+}
+
+fn section(title: Str, rows: [List<Text>], alignments: [unicode.Align]) -> Text {
+  aligned = unicode.format_table(rows, alignments)
+  "{title}\n" + aligned.lines().map(line => "  {line}\n").join("")
+}

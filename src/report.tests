@@ -1,0 +1,47 @@
+import ./city { City }
+import ./towns { home, host }
+
+test "a plan lists its stops, its assignments, and why each family is unserved" {
+  city = City {
+    neighborhoods: [home(0, 1500), home(3, 100), home(4, 0), home(20, 7), home(40, 3)],
+    hosts: [host(1, 1000, is_pinned: true), host(2, 500), host(21, 50)],
+    max_trip: 2,
+  }
+
+  expect describe(Plan.new(Frozen.of(city), [0, 1])) == """
+    Plan for 2 stops (trips are in miles, one way)
+      Families served    1,500
+      Families unserved    110
+      Average trip        1.27
+      Longest trip        2.00
+      Trip limit          2.00
+
+    Stops
+      Host      Families  Capacity  Average  Longest  Pinned
+      host 1 0     1,000     1,000     1.00     1.00  yes
+      host 2 0       500       500     1.80     2.00  no
+
+    Assignments
+      Neighborhood  Families  Trip  Stop
+      home 0 0         1,000  1.00  host 1 0
+      home 0 0           400  2.00  host 2 0
+      home 3 0           100  1.00  host 2 0
+
+    Unserved
+      Neighborhood  Families  Why
+      home 0 0           100  the stops within the limit are full
+      home 20 0            7  no stop is within the limit
+      home 40 0            3  no listed host is within the limit
+
+    """
+}
+
+test "there's no average or longest trip if nobody is served" {
+  expect average_trip([]) == "-" and longest_trip([]) == "-"
+}
+
+test "a name can't send control codes to the terminal" {
+  var city = City { neighborhoods: [home(0, 1)], hosts: [host(0, 1)], max_trip: 2 }
+  city.hosts[0].name = "a\u{1b}[2Jb"
+  expect not describe(Plan.new(Frozen.of(city), [0])).contains("\u{1b}")
+}
