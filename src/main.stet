@@ -9,6 +9,7 @@ import ./report
 import ./search
 
 type StopCount = Int where it >= 1, "has to be at least 1"
+type ExtraCount = Int where it >= 0, "can't be negative"
 type TripLimit = Miles where it >= 0, "can't be negative"
 
 // Places diaper pickup stops at willing hosts, to serve the most families with the shortest trips.
@@ -18,6 +19,7 @@ data Options {
   stops: StopCount,         // how many stops the van makes, counting the pinned ones
   max_trip: TripLimit,      // the longest one-way trip that a family may be assigned
   van_load: Families?,      // the most families that the van can supply at one stop
+  extra: ExtraCount = 2,    // how many extra stops to work out the gain from
 }
 
 Options is cli.Cli {
@@ -43,7 +45,12 @@ fn read_city(options: Options) -> City {
   }
 }
 
-fn plan_and_report(city: City, stops: StopCount) -> Text {
+fn plan_and_report(city: City, stops: StopCount, extra: ExtraCount) -> Text {
+  // The plan that's described is for this city, and has as many stops as were asked for.
+  claim before report.describe(shown) {
+    shown.city == Frozen.of(city) and shown.stops.size == stops
+  }
+
   pinned = city.pinned_count()
   if stops < pinned {
     fail Refusal { message: "--stops is {stops}, but {pinned} hosts are pinned" }
@@ -55,13 +62,15 @@ fn plan_and_report(city: City, stops: StopCount) -> Text {
     }
   }
 
-  plans = search.plans_up_to(city, stops)
-  report.describe(plans[stops - pinned])
+  plans = search.plans_up_to(city, stops + min(extra, city.hosts.size - stops))
+  chosen = stops - pinned
+  text = report.describe(plans[chosen])
+  if extra == 0 { text } else { text + "\n" + report.gains(plans[chosen..]) }
 }
 
 fn main() -> u8 {
   options = cli.read<Options>("stops") catch e { return cli.report(e) }
-  text = plan_and_report(read_city(options), options.stops) catch e {
+  text = plan_and_report(read_city(options), options.stops, options.extra) catch e {
     return io.report(2, "stops: {system.unquoted_line(e.message)}")
   }
 

@@ -48,9 +48,32 @@ test "the whole report for one stop" with scenarios {
         Neighborhood  Families  Why
         North               15  the stops within the limit are full
 
+      Gain from each extra stop
+        Stops  Served  Unserved  Average  Longest  Total miles
+            1      45        15     2.23     3.46       100.40
+            2      60         0     0.46     2.77        27.70
+            3      60         0     0.00     0.00         0.00
+
+        Stop 2 serves 15 more families, and saves 72.70 miles of travel.
+          Open School
+          Open Church
+          Close Library
+        Stop 3 saves 27.70 miles of travel.
+          Open Library
+        No host is left for another stop.
+
       """
     expect run_command("homes hosts --stops 1 --max-trip 4 --van-load 45")
       == CommandResult { stdout }
+  })
+}
+
+test "--extra may be 0, or more than there are hosts" with scenarios {
+  with_tool(() => {
+    command = "homes hosts --stops 1 --max-trip 4"
+    whole = run_command(command).stdout
+    expect run_command("{command} --extra {Int.max_value()}").stdout == whole
+    expect run_command("{command} --extra 0").stdout == whole.cut_text("\nGain").0
   })
 }
 
@@ -88,6 +111,7 @@ test "a bad or missing option is named" with scenarios {
     ("--max-trip", "--stops 1"),
     ("--max-trip", "--stops 1 --max-trip -1"),
     ("--max-trip", "--stops 1 --max-trip 3.459"),
+    ("--extra", "--stops 1 --max-trip 4 --extra -1"),
     ("--van-load", "--stops 1 --max-trip 4 --van-load -1"),
   )
   with_tool(() => {

@@ -1,7 +1,8 @@
 // Words a plan for the staff.
+import printf
 import unicode
 import ./city { Neighborhood }
-import ./flow { Assignment }
+import ./flow { Assignment, Score }
 import ./geo
 import ./plan { Plan }
 
@@ -75,6 +76,68 @@ fn obstacle(chosen: Plan, home: Neighborhood) -> Obstacle {
   in_reach = chosen.city.hosts.map(host => geo.trip(home.at, host.at) <= chosen.city.max_trip)
   if chosen.stops.any(host => in_reach[host]) { return :stops_are_full }
   if in_reach.has(true) { :no_stop_in_reach } else { :no_host_in_reach }
+}
+
+// Compares each plan with the one before it, which has one stop fewer. The first is the chosen one.
+pub fn gains(plans: [Plan]) -> Text {
+  require plans.size > 0
+
+  var rows: List<List<Text>> = [
+    ["Stops", "Served", "Unserved", "Average", "Longest", "Total miles"],
+  ]
+  for option in plans {
+    rows.push([
+      "{option.stops.size}",
+      option.score().served.with_commas(),
+      option.flow.unserved.sum().with_commas(),
+      average_trip(option.flow.assignments),
+      longest_trip(option.flow.assignments),
+      miles(option.score().travel),
+    ])
+  }
+
+  var text = section("Gain from each extra stop", rows, [:right; 6]) + "\n"
+  for next in 1..plans.size { text += extra_stop(plans[next - 1], plans[next]) }
+  largest = plans[plans.size - 1]
+  if largest.stops.size == largest.city.hosts.size {
+    text += "  No host is left for another stop.\n"
+  }
+
+  text
+}
+
+fn extra_stop(before: Plan, after: Plan) -> Text {
+  var text = "  Stop {after.stops.size} {gain(before.score(), after.score())}.\n"
+  if not after.score().beats(before.score()) { return text }
+  for host in after.stops {
+    if not before.stops.has(host) { text += "    Open {host_name(after, host)}\n" }
+  }
+
+  for host in before.stops {
+    if not after.stops.has(host) { text += "    Close {host_name(before, host)}\n" }
+  }
+
+  text
+}
+
+fn host_name(option: Plan, host: Size) -> Text {
+  printf.replace_control_chars(option.city.hosts[host].name)
+}
+
+// Newly served families travel too, so a better plan can have more miles in all.
+fn gain(before: Score, after: Score) -> Text {
+  saved = before.travel - after.travel
+  travel = if saved >= 0 {
+    "saves {miles(saved)} miles of travel"
+  } else {
+    "adds {miles(-saved)} miles of travel"
+  }
+
+  if after.served == before.served {
+    return if saved == 0 { "gains nothing" } else { travel }
+  }
+
+  "serves {(after.served - before.served).with_noun("more family", "more families")}, and {travel}"
 }
 
 // The average is over the served families, to the nearest hundredth.

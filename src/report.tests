@@ -43,5 +43,37 @@ test "there's no average or longest trip if nobody is served" {
 test "a name can't send control codes to the terminal" {
   var city = City { neighborhoods: [home(0, 1)], hosts: [host(0, 1)], max_trip: 2 }
   city.hosts[0].name = "a\u{1b}[2Jb"
-  expect not describe(Plan.new(Frozen.of(city), [0])).contains("\u{1b}")
+  opened = Plan.new(Frozen.of(city), [0])
+  expect not describe(opened).contains("\u{1b}")
+  expect not gains([Plan.new(Frozen.of(city), []), opened]).contains("\u{1b}")
+}
+
+test "each extra stop says what it gains, and which hosts change" {
+  city = Frozen.of(City {
+    neighborhoods: [home(0, 300), home(10, 100)],
+    hosts: [host(0, 500), host(4, 500), host(10, 500)],
+    max_trip: 6,
+  })
+
+  plans = [Plan.new(city, [1]), Plan.new(city, [0, 2]), Plan.new(city, [0, 2, 1])]
+  expect gains(plans) == """
+    Gain from each extra stop
+      Stops  Served  Unserved  Average  Longest  Total miles
+          1     400         0     4.50     6.00     1,800.00
+          2     400         0     0.00     0.00         0.00
+          3     400         0     0.00     0.00         0.00
+
+      Stop 2 saves 1,800.00 miles of travel.
+        Open host 0 0
+        Open host 10 0
+        Close host 4 0
+      Stop 3 gains nothing.
+      No host is left for another stop.
+
+    """
+}
+
+test "serving more families may add miles" {
+  expect gain(Score { served: 4, travel: 100 }, Score { served: 5, travel: 105 })
+    == "serves 1 more family, and adds 0.05 miles of travel"
 }

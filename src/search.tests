@@ -49,6 +49,14 @@ test "no added stop and no single move would do better" (seed: u64) {
   }
 }
 
+test "the plan priced for an extra stop is the one found by asking for that many" (seed: u64) {
+  city = random_city(seed, max_homes: 10, max_hosts: 6, max_families: 30)
+  for position, priced in plans_up_to(city, city.hosts.size) {
+    asked = plans_up_to(city, priced.stops.size)
+    expect asked[position].stops == priced.stops and asked[position].flow == priced.flow
+  }
+}
+
 fn best_of_every_choice(city: City, count: Size) -> Score {
   var best = Score { served: 0, travel: 0 }
   for mask in 0..(1 << city.hosts.size) {
