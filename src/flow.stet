@@ -1,7 +1,7 @@
 // Assigns families to stops by least-cost flow.
-import graph
 import ./city { City, Families }
 import ./geo { Miles, Point }
+import ./transport { Offer }
 
 // A stop needn't be at a host, since stops move freely during the search.
 pub data Stop { at: Point, capacity: Families }
@@ -33,44 +33,35 @@ pub fn score(assignments: [Assignment]) -> Score {
 // Serves as many families as the capacities and the trip limit allow, with the least total travel.
 // The assignments are in order of neighborhood, and then of stop.
 pub fn assign(city: City, stops: [Stop]) -> Flow {
-  var routes = List<Assignment>()
-  for neighborhood, home in city.neighborhoods {
+  homes = city.neighborhoods
+  var offers = stops.map(site => Offer {
+    capacity: site.capacity,
+    costs: homes.map(home => trip_cost(geo.trip(home.at, site.at), city.max_trip)),
+  })
+
+  // Going unserved is one more outlet. Making room for a family takes at most one new trip to each
+  // stop, so this outlet costs more than that, and is only used when there's no other way.
+  penalty = 1 + offers.sum(offer => offer.costs.filter_map(cost => cost).max() else 0)
+  offers.push(Offer { capacity: Int.max_value(), costs: List.filled(homes.size, some(penalty)) })
+  sent = transport.solve(homes.map(home => Int(home.families)), offers)
+
+  var assignments = List<Assignment>()
+  for neighborhood, home in homes {
     for stop, site in stops {
-      trip = geo.trip(home.at, site.at)
-      if trip <= city.max_trip {
-        routes.push(Assignment { neighborhood, stop, families: home.families, trip })
-      }
+      families = sent[stop][neighborhood]
+      if families == 0 { continue }
+      assignments.push(Assignment {
+        neighborhood,
+        stop,
+        families,
+        trip: geo.trip(home.at, site.at),
+      })
     }
   }
 
-  // The nodes are the neighborhoods, the stops, a source and a sink. The routes are the first
-  // edges.
-  first_stop = city.neighborhoods.size
-  source = first_stop + stops.size
-  sink = source + 1
-  var edges = routes.map(route => (Int(route.neighborhood), Int(first_stop + route.stop)))
-  var capacities = routes.map(route => u32(route.families))
-  var costs = routes.map(route => u32(route.trip.units))
-  for neighborhood, home in city.neighborhoods {
-    edges.push((source, neighborhood))
-    capacities.push(u32(home.families))
-  }
+  Flow { assignments, unserved: sent[stops.size].map(families => Families(families)) }
+}
 
-  for stop, site in stops {
-    edges.push((first_stop + stop, sink))
-    capacities.push(u32(site.capacity))
-  }
-
-  costs.grow_to(edges.size, 0)
-  network = graph.Network.from_edges(sink + 1, edges) else panic("every edge joins two nodes")
-  carried = network.min_cost_flow(source, sink, capacities, costs, Int.max_value()).edge_flows
-
-  var flow = Flow { assignments: [], unserved: city.neighborhoods.map(home => home.families) }
-  for edge, route in routes {
-    if carried[edge] == 0 { continue }
-    flow.assignments.push(Assignment { ..route, families: carried[edge] })
-    flow.unserved[route.neighborhood] -= carried[edge]
-  }
-
-  flow
+fn trip_cost(trip: Miles, limit: Miles) -> Int? {
+  if trip <= limit { trip.units } else { none }
 }

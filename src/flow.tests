@@ -1,3 +1,4 @@
+import graph
 import ./city { Host }
 import ./towns { home, host, random_city }
 
@@ -58,4 +59,63 @@ test "no way of assigning the families is better" {
   var room = city.hosts.map(site => Int(site.capacity))
   (served, travel) = best_by_trial(city, families, edit room)
   expect score(assign_to_hosts(city).assignments) == Score { served, travel }
+}
+
+// The same job, done by the library's general solver.
+fn assign_by_network(city: City, stops: [Stop]) -> Flow {
+  var routes = List<Assignment>()
+  for neighborhood, home in city.neighborhoods {
+    for stop, site in stops {
+      trip = geo.trip(home.at, site.at)
+      if trip <= city.max_trip {
+        routes.push(Assignment { neighborhood, stop, families: home.families, trip })
+      }
+    }
+  }
+
+  // The nodes are the neighborhoods, the stops, a source and a sink. The routes are the first
+  // edges.
+  first_stop = city.neighborhoods.size
+  source = first_stop + stops.size
+  sink = source + 1
+  var edges = routes.map(route => (Int(route.neighborhood), Int(first_stop + route.stop)))
+  var capacities = routes.map(route => u32(route.families))
+  var costs = routes.map(route => u32(route.trip.units))
+  for neighborhood, home in city.neighborhoods {
+    edges.push((source, neighborhood))
+    capacities.push(u32(home.families))
+  }
+
+  for stop, site in stops {
+    edges.push((first_stop + stop, sink))
+    capacities.push(u32(site.capacity))
+  }
+
+  costs.grow_to(edges.size, 0)
+  network = graph.Network.from_edges(sink + 1, edges) else panic("every edge joins two nodes")
+  carried = network.min_cost_flow(source, sink, capacities, costs, Int.max_value()).edge_flows
+
+  var flow = Flow { assignments: [], unserved: city.neighborhoods.map(home => home.families) }
+  for edge, route in routes {
+    if carried[edge] == 0 { continue }
+    flow.assignments.push(Assignment { ..route, families: carried[edge] })
+    flow.unserved[route.neighborhood] -= carried[edge]
+  }
+
+  flow
+}
+
+test "larger cities score the same as with a general solver" {
+  city = random_city(
+    u64(each(0..300)),
+    max_homes: 60,
+    max_hosts: 12,
+    max_families: each(3, 50, 30_000_000),
+  )
+  stops = city.hosts.map(site => Stop { at: site.at, capacity: site.capacity })
+  expect score(assign(city, stops).assignments) == score(assign_by_network(city, stops).assignments)
+}
+
+test "any city on Earth scores the same as with a general solver" (city: City, stops: List<Stop>) {
+  expect score(assign(city, stops).assignments) == score(assign_by_network(city, stops).assignments)
 }
