@@ -1,0 +1,96 @@
+#!/usr/bin/env python3
+"""Runs the built program on large cities, and checks the rules against the report that it prints."""
+import math
+import os
+import random
+import re
+import subprocess
+from collections import Counter
+from decimal import Decimal
+
+
+def miles(a, b):
+    east = abs(a[1] - b[1])
+    east = min(east, 360 - east) * math.cos(math.radians((a[0] + b[0]) / 2))
+    return math.radians(abs(a[0] - b[0]) + east) * 3958.8
+
+
+def number(text):
+    return Decimal(text.replace(",", ""))
+
+
+def write_sheet(path, columns, rows):
+    with open(path, "w") as sheet:
+        print("name,latitude,longitude," + columns, file=sheet)
+        for row in rows:
+            print(*row, sep=",", file=sheet)
+
+
+def run(stops, limit, van_load):
+    """Returns the rows of each section of the report, by the first word of its title."""
+    options = f"--stops {stops} --max-trip {limit} --van-load {van_load}".split()
+    command = [os.environ["PROGRAM"], "homes.csv", "hosts.csv", *options]
+    sections = {}
+    for section in subprocess.check_output(command, text=True).split("\n\n"):
+        title, *rows = section.splitlines()
+        sections[title.split()[0]] = [re.split(" {2,}", row.strip()) for row in rows]
+    return sections
+
+
+def audit(home_count, host_count, most_families, area, stops, limit, van_load):
+    rng = random.Random(1)
+    families = {f"N{i}": rng.randint(0, most_families) for i in range(home_count)}
+    capacity = {f"H{i}": rng.randint(van_load // 2, van_load * 5 // 4) for i in range(host_count)}
+    pinned = ["H3", "H7"]
+    at = {name: [round(rng.uniform(*side), 5) for side in area] for name in [*families, *capacity]}
+    write_sheet("homes.csv", "families", [(name, *at[name], families[name]) for name in families])
+    write_sheet(
+        "hosts.csv",
+        "capacity,pinned",
+        [(name, *at[name], capacity[name], name in pinned) for name in capacity],
+    )
+    report = run(stops, limit, van_load)
+
+    served, loads, travel, longest = Counter(), Counter(), 0, 0
+    for home, count, trip, host in report["Assignments"][1:]:
+        exact = miles(at[home], at[host])
+        assert exact <= float(trip) < exact + 0.01 and float(trip) <= limit, (home, host)
+        served[home] += number(count)
+        loads[host] += number(count)
+        travel += number(count) * number(trip)
+        longest = max(longest, number(trip))
+
+    room = {}
+    for host, load, *_ in report["Stops"][1:]:
+        assert host not in room and number(load) == loads[host], host
+        room[host] = min(capacity[host], van_load) - loads[host]
+    assert len(room) == stops and min(room.values()) >= 0
+    assert {*pinned, *loads} <= set(room)
+
+    unserved = Counter()
+    for home, count, _ in report.get("Unserved", [])[1:]:
+        unserved[home] += number(count)
+        assert all(room[host] == 0 or miles(at[home], at[host]) > limit for host in room), home
+    assert served + unserved == +Counter(families)
+
+    summary = {label: number(value) for label, value in report["Plan"]}
+    assert summary["Families served"] == sum(served.values())
+    assert summary["Families unserved"] == sum(unserved.values())
+    assert abs(summary["Average trip"] - travel / sum(served.values())) <= Decimal("0.005")
+    assert summary["Longest trip"] == longest
+
+    scores = [(number(row[1]), -number(row[5])) for row in report["Gain"][1:]]
+    assert len(scores) == 3 and scores == sorted(scores)
+    assert scores[0] == (sum(served.values()), -travel)
+
+
+DETROIT = [(42.28, 42.45), (-83.28, -82.92)]
+EARTH = [(-90, 90), (-180, 180)]
+
+# Detroit by neighborhood with short loads, and then by census block group with ample ones.
+audit(200, 60, most_families=40, area=DETROIT, stops=6, limit=3, van_load=400)
+audit(900, 150, most_families=20, area=DETROIT, stops=8, limit=5, van_load=1400)
+
+# Counts and distances near the largest that can be given.
+audit(300, 30, most_families=2**32 - 1, area=EARTH, stops=8, limit=25000, van_load=3_400_000_000)
+audit(300, 30, most_families=10**8, area=EARTH, stops=8, limit=25000, van_load=2_000_000_000)
