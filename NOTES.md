@@ -13,3 +13,15 @@
 5. A pinned stop never moves.
 6. No family goes unserved, and no mile is traveled, that a better assignment to the same stops would avoid.
 7. The gain shown for an extra stop is what we get if we ask for that many stops, and an extra stop never serves fewer families.
+
+## Other rules
+- A neighborhood's families may be split among stops. Each family goes to one.
+- A trip is rounded up to a hundredth of a mile, and may equal the limit. Coordinates are read to a millionth of a degree.
+- Averages, longest trips and total miles cover only the served families, and an average is rounded to the nearest hundredth. With nobody served, an average or a longest trip is shown as "-".
+- The same input always gives the same plan. Between equally good plans, the order of the rows decides.
+- Every stop that's asked for is placed, even if nobody would use it.
+- Asking for more stops than there are hosts, or fewer than are pinned, is refused. Extra stops are priced only as far as the hosts go.
+- Columns may be in any order and any case, and other columns and blank rows are ignored. `capacity` and `pinned` have to be there even if they're blank, so that a misspelled heading can't drop a pin.
+- `pinned` is yes, y, true or 1, or else no, n, false, 0 or blank, in any case. Anything else is refused.
+- A file needs at least one row. Its names can't be blank or repeated, whatever their case.
+- Family counts, capacities and the van load are whole numbers from 0 to 4,294,967,295.
