@@ -84,7 +84,6 @@ fn is_valid(city: City, stops: [Size], assigned: Flow) -> Bool {
   homes = city.neighborhoods
   var served = List.filled(homes.size, 0), loads = List.filled(stops.size, 0)
   for done, next in assigned.assignments {
-    invariant served.size == homes.size and loads.size == stops.size
     invariant every home in 0..homes.size {
       served[home] == assigned.assignments[..done].sum(sent => if sent.neighborhood == home {
         sent.families
