@@ -47,9 +47,9 @@ That's a local search, so a better choice of hosts can exist. On four cores, 8 s
 **Proved** of every plan, for the hosts as they were read:
 - Stops are only at listed hosts, and no host has two.
 - Every pinned host has a stop.
-- The plan that's described has as many stops as were asked for, and each larger one has exactly one more.
+- The plan that's described has as many stops as were asked for, and each plan that the search returns has one more than the last.
 
-It's also proved that the weighted median along each coordinate makes its users' total distance along it shortest, and that a capacity is never read as more than the van load.
+It's also proved that the weighted median of positions along a line makes the total distance to them shortest.
 
 **Checked on every plan as the program runs.** It's proved that no plan gets past the check if it breaks one of these, and the program would panic instead of printing it:
 - Every family is assigned to one stop or counted as unserved.
@@ -60,4 +60,5 @@ It's also proved that the weighted median along each coordinate makes its users'
 - No assignment to the same stops is better. That's compared with trying every assignment, and with a general flow solver.
 - The choice of hosts, which is compared with trying every choice in small cities.
 - An extra stop never serves fewer families, and its plan is the one that asking for that many stops gives.
-- Measuring trips, reading the files, and the report's wording and totals.
+- Moving stops to their users' medians, and settling them on the nearest hosts.
+- Measuring trips, reading the files, limiting capacities to the van load, and the report's wording and totals.
