@@ -21,7 +21,8 @@
 - The same input always gives the same plan. Between equally good plans, the order of the rows decides.
 - Every stop that's asked for is placed, even if nobody would use it.
 - Asking for more stops than there are hosts, or fewer than are pinned, is refused. Extra stops are priced only as far as the hosts go.
-- Columns may be in any order and any case, and other columns and blank rows are ignored. `capacity` and `pinned` have to be there even if they're blank, so that a misspelled heading can't drop a pin.
+- Columns may be in any order and any case, and other columns and blank rows are ignored. A row is blank if it has only commas and spaces, and it may be above the header. Every other row needs one cell for each heading.
+- A column that's used can't be there twice. `capacity` and `pinned` have to be there even if they're blank, so that a misspelled heading can't drop a pin.
 - `pinned` is yes, y, true or 1, or else no, n, false, 0 or blank, in any case. Anything else is refused.
 - A file needs at least one row. Its names can't be blank or repeated, whatever their case.
 - Family counts, capacities and the van load are whole numbers from 0 to 4,294,967,295.

@@ -10,6 +10,9 @@ pub Mistake is Shown {
   fn text(self) -> Text { "line {@line}: {@message}" }
 }
 
+// The headings are trimmed and in lower case.
+data Row { line: Size, headings: [Text], cells: [Text] }
+
 pub fn neighborhoods(text: Str) -> List<Neighborhood> {
   read_places(text, ["families"], (row, name, at) => Neighborhood {
     name,
@@ -30,18 +33,25 @@ pub fn hosts(text: Str, van_load: Families?) -> List<Host> {
 fn read_places<T: Owned>(
   text: Str,
   other_columns: [Str],
-  make: fn(csv.Reader, Str, Point) -> T fails Mistake,
+  make: fn(Row, Str, Point) -> T fails Mistake,
 ) -> List<T> {
-  var row = csv.named_reader(text, ',') catch e { fail malformed(e) }
-  row.rename_columns(heading => unicode.name_key(heading)) catch e { fail malformed(e) }
-  require_columns(row, ["name", "latitude", "longitude"])
-  require_columns(row, other_columns)
+  // `csv.named_reader` would refuse blank rows and repeated headings, which are to be ignored.
+  var reader = csv.reader(text, ',')
+  if not next_filled_row(edit reader) { fail Mistake { line: 1, message: "the file is blank" } }
+  headings = reader.row.map(heading => unicode.name_key(heading))
+  header = Row { line: reader.line, headings, cells: headings }
+  require_columns(header, ["name", "latitude", "longitude"])
+  require_columns(header, other_columns)
 
   var places = List<T>(), lines_by_name = Map<Text, Size>()
-  while (row.next() catch e { fail malformed(e) }) {
-    if row.row.all(value => value.is_blank()) { continue }
+  while next_filled_row(edit reader) {
+    row = Row { line: reader.line, headings, cells: reader.row }
+    if row.cells.size != headings.size {
+      fail malformed(csv.ParseError { line: row.line, kind: :wrong_cell_count })
+    }
+
     name = cell(row, "name")
-    if name.is_empty() { fail mistake(row, "the name is blank") }
+    if name.is_blank() { fail mistake(row, "the name is blank") }
     key = unicode.name_key(name)
     if lines_by_name.get(key) is some(line) {
       fail mistake(row, "\"{name}\" is already on line {line}")
@@ -51,20 +61,31 @@ fn read_places<T: Owned>(
     places.push(make(row, name, point(row)))
   }
 
-  if places.is_empty() {
-    fail Mistake { line: 1, message: "there are no rows below the header" }
-  }
+  if places.is_empty() { fail mistake(header, "there are no rows below the header") }
 
   places
 }
 
-fn require_columns(header: csv.Reader, columns: [Str]) {
+// Moves to the next row that has anything in it. Returns false if there's none.
+fn next_filled_row(edit reader: csv.Reader) -> Bool {
+  while (reader.next() catch e { fail malformed(e) }) {
+    if not reader.row.all(value => value.is_blank()) { return true }
+  }
+
+  false
+}
+
+fn require_columns(header: Row, columns: [Str]) {
   for column in columns {
-    if not header.names.has(column) { fail mistake(header, "there's no \"{column}\" column") }
+    found = header.headings.count(heading => heading == column)
+    if found == 0 { fail mistake(header, "there's no \"{column}\" column") }
+    if found > 1 {
+      fail mistake(header, "there's more than one \"{column}\" column")
+    }
   }
 }
 
-fn point(row: csv.Reader) -> Point {
+fn point(row: Row) -> Point {
   latitude = geo.parse_latitude(cell(row, "latitude"))
     else fail bad_cell(row, "latitude", "degrees from -90 to 90")
   longitude = geo.parse_longitude(cell(row, "longitude"))
@@ -72,7 +93,7 @@ fn point(row: csv.Reader) -> Point {
   Point { latitude, longitude }
 }
 
-fn count(row: csv.Reader, column: Str) -> Families {
+fn count(row: Row, column: Str) -> Families {
   if cell(row, column).to_int() is some(number) and Families.of(number) is some(families) {
     return families
   }
@@ -80,7 +101,7 @@ fn count(row: csv.Reader, column: Str) -> Families {
   fail bad_cell(row, column, "a whole number from 0 to {u32.max_value()}")
 }
 
-fn capacity(row: csv.Reader, van_load: Families?) -> Families {
+fn capacity(row: Row, van_load: Families?) -> Families {
   // No stop is promised more than the van can bring.
   claim if succeeds and van_load is some(load) { result <= load }
 
@@ -93,7 +114,7 @@ fn capacity(row: csv.Reader, van_load: Families?) -> Families {
   if van_load is some(load) { min(own, load) } else { own }
 }
 
-fn is_pinned(row: csv.Reader) -> Bool {
+fn is_pinned(row: Row) -> Bool {
   match cell(row, "pinned").lower_ascii() {
     "yes" | "y" | "true" | "1" => true
     "no" | "n" | "false" | "0" | "" => false
@@ -101,15 +122,17 @@ fn is_pinned(row: csv.Reader) -> Bool {
   }
 }
 
-fn cell(row: csv.Reader, column: Str) -> Str {
-  unicode.trim(row.get(column) else panic("the header was checked for this column"))
+fn cell(row: Row, column: Str) -> Str {
+  position = row.headings.find_where(heading => heading == column)
+    else panic("the header was checked for this column")
+  unicode.trim(row.cells[position])
 }
 
-fn bad_cell(row: csv.Reader, column: Str, expected: Str) -> Mistake {
+fn bad_cell(row: Row, column: Str, expected: Str) -> Mistake {
   mistake(row, "{column} should be {expected}, but is \"{cell(row, column)}\"")
 }
 
-fn mistake(row: csv.Reader, message: Str) -> Mistake { Mistake { line: row.line, message } }
+fn mistake(row: Row, message: Str) -> Mistake { Mistake { line: row.line, message } }
 
 fn malformed(cause: csv.ParseError) -> Mistake {
   Mistake { line: cause.line, message: "{cause.kind.message()}" }

@@ -1,3 +1,6 @@
+import random
+import ./towns
+
 const home_header = "name,latitude,longitude,families\n"
 const host_header = "name,latitude,longitude,capacity,pinned\n"
 
@@ -15,6 +18,60 @@ test "a sheet may be as a spreadsheet saves it" {
   text = "\u{feff}Families, Name ,Notes,Longitude,LATITUDE\r\n 12 ,\"Delray, south\",call first,-83.11,42.3\r\n,,,,\r\n"
   at = Point { latitude: 42_300_000, longitude: -83_110_000 }
   expect neighborhoods(text) == [Neighborhood { name: "Delray, south", at, families: 12 }]
+}
+
+const blank_rows: List<Text> = ["", "  ", ",", ",,,", " ,\t,\u{a0},\"\",,,"]
+
+test "a blank row is ignored wherever it is, and however many cells it has" {
+  var lines = (home_header + "A,1,2,3\nB,4,5,6").lines().map(line => "{line}")
+  expected = neighborhoods(lines.join("\n"))
+  lines.insert(each(0..=3), each(blank_rows))
+  expect neighborhoods(lines.join(each("\n", "\r\n"))) == expected
+}
+
+test "blank rows count toward a mistake's line" {
+  expect home_error(",,\n \nname,latitude") == `line 3: there's no "longitude" column`
+  expect home_error(",,\n" + home_header) == "line 2: there are no rows below the header"
+  expect home_error(",,\n" + home_header + " \n,0,0,1") == "line 4: the name is blank"
+}
+
+test "other columns may share a heading" {
+  others = each("note,Note", "note,note", ",", " , ")
+  expect neighborhoods("{others},{home_header}x,y,A,1,2,3")
+    == neighborhoods(home_header + "A,1,2,3")
+}
+
+test "a column that's used can't be there twice" {
+  expect host_error("Pinned,{host_header}yes,A,0,0,1,no")
+    == `line 1: there's more than one "pinned" column`
+  expect home_error("name,{home_header}A,B,0,0,1") == `line 1: there's more than one "name" column`
+}
+
+test "hosts are read back from a sheet with its columns in any order" (
+  written: List<Host>,
+  seed: u64,
+) {
+  var rng = random.new(seed), order: List<Size> = [0, 1, 2, 3, 4, 5, 5]
+  rng.shuffle(edit order)
+  var listed = written + [Host { name: "", at: towns.point(0), capacity: 0, is_pinned: true }]
+  var rows: List<List<Text>> = [["Name", "LATITUDE", " longitude", "capacity", "Pinned ", "note"]]
+  for position in 0..listed.size {
+    edit host = listed[position]
+    note = replace(edit host.name, "St. Anne's, \"hall\" {position}")
+    if rng.below(3) == 0 { rows.push(List.filled(6, " ")) }
+    rows.push([
+      host.name,
+      (F64(host.at.latitude) / 1e6).to_fixed(6),
+      (F64(host.at.longitude) / 1e6).to_fixed(6),
+      "{host.capacity}",
+      "{host.is_pinned}",
+      note,
+    ])
+  }
+
+  var sheet = csv.Writer.for_programs(',')
+  for row in rows { sheet.write_row(order.map(column => row[column])) }
+  expect hosts(sheet.take_text(), none) == listed
 }
 
 test "the van's load limits a capacity, and fills in a blank one" {
@@ -42,16 +99,16 @@ test "a count has to be a whole number in range" {
 }
 
 test "other mistakes are reported with their lines" {
-  expect home_error("") == `line 1: there's no "name" column`
+  expect home_error(each("", " \n,,\n")) == "line 1: the file is blank"
   expect home_error(home_header) == "line 1: there are no rows below the header"
-  expect home_error(home_header + " ,0,0,1") == "line 2: the name is blank"
+  expect home_error(home_header + each(" ", "\u{200b}") + ",0,0,1") == "line 2: the name is blank"
   expect home_error(home_header + "Delray,0,0,1\n\ndelray ,1,1,1")
     == `line 4: "delray" is already on line 2`
   expect home_error(home_header + "A,90.1,0,1")
     == `line 2: latitude should be degrees from -90 to 90, but is "90.1"`
   expect home_error(home_header + "A,0,83W,1")
     == `line 2: longitude should be degrees from -180 to 180, but is "83W"`
-  expect neighborhoods(home_header + "A,0,0,1,200") fails Mistake { line: 2, .. }
+  expect neighborhoods(home_header + each("A,0,0,1,200", "A,0,0")) fails Mistake { line: 2, .. }
   expect home_error("\"" + home_header) == "line 1: a quote isn't closed"
 }
 
