@@ -1,6 +1,7 @@
 // Assigns families to stops by least-cost flow.
 import ./city { City, Families }
 import ./geo { Miles, Point }
+import ./rules
 import ./transport { Offer }
 
 // A stop needn't be at a host, since stops move freely during the search.
@@ -21,6 +22,8 @@ pub fn Score.rank(self) -> (Int, i128) { (@served, -@travel) }
 pub fn Score.beats(self, other: Score) -> Bool { @rank() > other.rank() }
 
 pub fn score(assignments: [Assignment]) -> Score {
+  claim result.served == rules.served(assignments) and result.travel == rules.travel(assignments)
+
   var total = Score { served: 0, travel: 0 }
   for assignment in assignments {
     total.served += assignment.families

@@ -3,6 +3,7 @@
 import ./city { City, Families, Host }
 import ./flow { Assignment, Flow, Score, Stop }
 import ./geo
+import ./rules
 
 // `stops` has the position of each stop's host in the city's list.
 pub type Plan {
@@ -10,55 +11,9 @@ pub type Plan {
   pub readonly stops: List<Size>,
   pub readonly flow: Flow,
 }
-  claim are_at_hosts(@city, @stops)
-  claim keeps_pins(@city, @stops)
-  claim trips_are_within_limit(@city, @stops, @flow)
-  claim counts_every_family(@city, @flow)
-  claim loads_fit(@city, @stops, @flow)
-
-// Every stop is at a listed host, and no host has two.
-pub spec fn are_at_hosts(city: City, stops: [Size]) -> Bool {
-  (every host in stops { host < city.hosts.size })
-    and (every i in 0..stops.size {
-      every j in 0..i { stops[i] != stops[j] }
-    })
-}
-
-// Every pinned host has a stop.
-pub spec fn keeps_pins(city: City, stops: [Size]) -> Bool {
-  every host in 0..city.hosts.size {
-    if city.hosts[host].is_pinned { stops.has(host) }
-  }
-}
-
-// Each assignment gives the true trip from its neighborhood to its host, which is within the limit.
-spec fn trips_are_within_limit(city: City, stops: [Size], assigned: Flow) -> Bool {
-  every sent in assigned.assignments {
-    city.neighborhoods.get(sent.neighborhood) is some(home)
-      and stops.get(sent.stop) is some(position)
-      and city.hosts.get(position) is some(host)
-      and sent.trip == geo.trip(home.at, host.at)
-      and sent.trip <= city.max_trip
-  }
-}
-
-// A neighborhood's assigned and unserved families add up to all of its families.
-spec fn counts_every_family(city: City, assigned: Flow) -> Bool {
-  assigned.unserved.size == city.neighborhoods.size and every home in 0..city.neighborhoods.size {
-    assigned.assignments.sum(sent => if sent.neighborhood == home { sent.families } else { 0 })
-        + assigned.unserved[home]
-      == city.neighborhoods[home].families
-  }
-}
-
-// No stop is sent more families than its host's capacity.
-spec fn loads_fit(city: City, stops: [Size], assigned: Flow) -> Bool {
-  every stop in 0..stops.size {
-    city.hosts.get(stops[stop]) is some(host)
-      and assigned.assignments.sum(sent => if sent.stop == stop { sent.families } else { 0 })
-        <= host.capacity
-  }
-}
+  claim rules.are_at_hosts(@city, @stops)
+  claim rules.keeps_pins(@city, @stops)
+  claim rules.is_allowed(@city, @stops, @flow)
 
 pub fn sites(city: City, stops: [Size]) -> List<Stop> {
   stops.map(host => Stop { at: city.hosts[host].at, capacity: city.hosts[host].capacity })
@@ -66,7 +21,7 @@ pub fn sites(city: City, stops: [Size]) -> List<Stop> {
 
 // Assigns the city's families to stops at these hosts.
 pub fn Plan.new(city: Frozen<City>, take stops: List<Size>) -> Plan {
-  proved require are_at_hosts(city, stops), keeps_pins(city, stops)
+  proved require rules.are_at_hosts(city, stops), rules.keeps_pins(city, stops)
   claim result.city == city and result.stops == old stops
 
   assigned = flow.assign(city, sites(city, stops))
@@ -76,10 +31,10 @@ pub fn Plan.new(city: Frozen<City>, take stops: List<Size>) -> Plan {
 
 // Nothing is proved about how a flow is found, so each one is checked before it becomes a plan.
 fn is_valid(city: City, stops: [Size], assigned: Flow) -> Bool {
-  proved require are_at_hosts(city, stops)
-  claim if result { trips_are_within_limit(city, stops, assigned) }
-  claim if result { counts_every_family(city, assigned) }
-  claim if result { loads_fit(city, stops, assigned) }
+  proved require rules.are_at_hosts(city, stops)
+  claim if result { rules.trips_are_within_limit(city, stops, assigned) }
+  claim if result { rules.counts_every_family(city, assigned) }
+  claim if result { rules.loads_fit(city, stops, assigned) }
 
   homes = city.neighborhoods
   var served = List.filled(homes.size, 0), loads = List.filled(stops.size, 0)
@@ -120,6 +75,12 @@ fn is_valid(city: City, stops: [Size], assigned: Flow) -> Bool {
 }
 
 pub fn Plan.score(self) -> Score { flow.score(@flow.assignments) }
+
+pub fn Plan.beats(self, other: Plan) -> Bool {
+  claim result == rules.is_better(@flow, other.flow)
+
+  @score().beats(other.score())
+}
 
 pub fn Plan.host(self, stop: Size) -> read Host { @city.hosts[@stops[stop]] }
 

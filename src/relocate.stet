@@ -3,7 +3,8 @@ import ./city { City }
 import ./flow { Flow, Stop }
 import ./geo
 import ./median { Users }
-import ./plan { Plan, are_at_hosts, keeps_pins }
+import ./plan { Plan }
+import ./rules
 
 // The result can be worse than `start`, since the hosts nearest the ideal places may be poor ones.
 pub fn relocate(start: Plan) -> Plan {
@@ -53,8 +54,8 @@ fn settle(start: Plan, ideal: [Stop]) -> Plan {
   var stops = start.stops
   for stop in 0..start.stops.size {
     invariant stops.size == start.stops.size
-      and are_at_hosts(city, stops)
-      and keeps_pins(city, stops)
+      and rules.are_at_hosts(city, stops)
+      and rules.keeps_pins(city, stops)
 
     if city.hosts[stops[stop]].is_pinned { continue }
     place = ideal[stop].at

@@ -108,7 +108,7 @@ pub fn gains(plans: [Plan]) -> Text {
 
 fn extra_stop(before: Plan, after: Plan) -> Text {
   var text = "  Stop {after.stops.size} {gain(before.score(), after.score())}.\n"
-  if not after.score().beats(before.score()) { return text }
+  if not after.beats(before) { return text }
   for host in after.stops {
     if not before.stops.has(host) { text += "    Open {host_name(after, host)}\n" }
   }

@@ -1,8 +1,9 @@
 // Chooses hosts for each number of stops. It's a local search, so it may miss the very best choice.
 import parallel
 import ./city { City }
-import ./plan { Plan, are_at_hosts, keeps_pins }
+import ./plan { Plan }
 import ./relocate { relocate }
+import ./rules
 
 // Returns a plan for each number of stops, from just the pinned ones up to `most`. Each grows out
 // of the one before, so it never serves fewer families, and none of them depends on `most`.
@@ -19,8 +20,8 @@ pub fn plans_up_to(city: City, most: Size) -> List<Plan> {
 }
 
 fn pinned_hosts(city: City) -> List<Size> {
-  claim are_at_hosts(city, result)
-    and keeps_pins(city, result)
+  claim rules.are_at_hosts(city, result)
+    and rules.keeps_pins(city, result)
     and result.size == city.pinned_count()
 
   var pinned = List<Size>()
@@ -42,7 +43,7 @@ fn grow(start: Plan) -> Plan {
 
   // Settling can lose ground, so the plan from before it has to compete too.
   from_added = swap_hosts(added)
-  if from_added.score().beats(from_settled.score()) { from_added } else { from_settled }
+  if from_added.beats(from_settled) { from_added } else { from_settled }
 }
 
 fn add_best_host(start: Plan) -> Plan {

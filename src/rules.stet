@@ -1,0 +1,69 @@
+// The rules of NOTES.md, as terms for claims. `stops` has the position of each stop's host.
+import ./city { City }
+import ./flow { Assignment, Flow }
+import ./geo
+
+// Every stop is at a listed host, and no host has two.
+pub spec fn are_at_hosts(city: City, stops: [Size]) -> Bool {
+  (every host in stops { host < city.hosts.size })
+    and (every i in 0..stops.size {
+      every j in 0..i { stops[i] != stops[j] }
+    })
+}
+
+// Every pinned host has a stop.
+pub spec fn keeps_pins(city: City, stops: [Size]) -> Bool {
+  every host in 0..city.hosts.size {
+    if city.hosts[host].is_pinned { stops.has(host) }
+  }
+}
+
+// The families are assigned to these stops in a way that's allowed, though it may be a poor one.
+pub spec fn is_allowed(city: City, stops: [Size], assigned: Flow) -> Bool {
+  trips_are_within_limit(city, stops, assigned)
+    and counts_every_family(city, assigned)
+    and loads_fit(city, stops, assigned)
+}
+
+// Each assignment gives the true trip from its neighborhood to its host, which is within the limit.
+pub spec fn trips_are_within_limit(city: City, stops: [Size], assigned: Flow) -> Bool {
+  every sent in assigned.assignments {
+    city.neighborhoods.get(sent.neighborhood) is some(home)
+      and stops.get(sent.stop) is some(position)
+      and city.hosts.get(position) is some(host)
+      and sent.trip == geo.trip(home.at, host.at)
+      and sent.trip <= city.max_trip
+  }
+}
+
+// A neighborhood's assigned and unserved families add up to all of its families.
+pub spec fn counts_every_family(city: City, assigned: Flow) -> Bool {
+  assigned.unserved.size == city.neighborhoods.size and every home in 0..city.neighborhoods.size {
+    assigned.assignments.sum(sent => if sent.neighborhood == home { sent.families } else { 0 })
+        + assigned.unserved[home]
+      == city.neighborhoods[home].families
+  }
+}
+
+// No stop is sent more families than its host's capacity.
+pub spec fn loads_fit(city: City, stops: [Size], assigned: Flow) -> Bool {
+  every stop in 0..stops.size {
+    city.hosts.get(stops[stop]) is some(host)
+      and assigned.assignments.sum(sent => if sent.stop == stop { sent.families } else { 0 })
+        <= host.capacity
+  }
+}
+
+pub spec fn served(assignments: [Assignment]) -> Int { assignments.sum(sent => sent.families) }
+
+// The sum of every served family's trip, in hundredths of a mile.
+pub spec fn travel(assignments: [Assignment]) -> Int {
+  assignments.sum(sent => sent.families * sent.trip.units)
+}
+
+// `a` serves more families than `b`, or as many with less travel.
+pub spec fn is_better(a: Flow, b: Flow) -> Bool {
+  served(a.assignments) > served(b.assignments)
+    or (served(a.assignments) == served(b.assignments)
+      and travel(a.assignments) < travel(b.assignments))
+}
