@@ -13,6 +13,10 @@ pub data Assignment { neighborhood: Size, stop: Size, families: Families, trip: 
 // `unserved` has a count for each neighborhood.
 pub data Flow { assignments: List<Assignment>, unserved: List<Families> }
 
+// The solver's evidence that a flow has the least travel: what serving a family is worth, and a
+// toll for each stop, in hundredths of a mile. See optimal.stet.
+pub data Prices { reward: Size, tolls: List<Size> }
+
 // `travel` is the sum of every served family's trip, in hundredths of a mile.
 pub data Score { served: Int, travel: i128 }
 
@@ -35,7 +39,9 @@ pub fn score(assignments: [Assignment]) -> Score {
 
 // Serves as many families as the capacities and the trip limit allow, with the least total travel.
 // The assignments are in order of neighborhood, and then of stop.
-pub fn assign(city: City, stops: [Stop]) -> Flow {
+pub fn assign(city: City, stops: [Stop]) -> Flow { assign_with_prices(city, stops).0 }
+
+pub fn assign_with_prices(city: City, stops: [Stop]) -> (Flow, Prices) {
   homes = city.neighborhoods
   var offers = stops.map(site => Offer {
     capacity: site.capacity,
@@ -46,12 +52,12 @@ pub fn assign(city: City, stops: [Stop]) -> Flow {
   // stop, so this outlet costs more than that, and is only used when there's no other way.
   penalty = 1 + offers.sum(offer => offer.costs.filter_map(cost => cost).max() else 0)
   offers.push(Offer { capacity: Int.max_value(), costs: List.filled(homes.size, some(penalty)) })
-  sent = transport.solve(homes.map(home => Int(home.families)), offers)
+  intakes = transport.solve(homes.map(home => Int(home.families)), offers)
 
   var assignments = List<Assignment>()
   for neighborhood, home in homes {
     for stop, site in stops {
-      families = sent[stop][neighborhood]
+      families = intakes[stop].sent[neighborhood]
       if families == 0 { continue }
       assignments.push(Assignment {
         neighborhood,
@@ -62,7 +68,9 @@ pub fn assign(city: City, stops: [Stop]) -> Flow {
     }
   }
 
-  Flow { assignments, unserved: sent[stops.size].map(families => Families(families)) }
+  unserved = intakes[stops.size].sent.map(families => Families(families))
+  tolls = intakes[..stops.size].map(intake => Size(intake.price))
+  (Flow { assignments, unserved }, Prices { reward: penalty, tolls })
 }
 
 fn trip_cost(trip: Miles, limit: Miles) -> Int? {

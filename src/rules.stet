@@ -39,8 +39,7 @@ pub spec fn trips_are_within_limit(city: City, stops: [Size], assigned: Flow) ->
 // A neighborhood's assigned and unserved families add up to all of its families.
 pub spec fn counts_every_family(city: City, assigned: Flow) -> Bool {
   assigned.unserved.size == city.neighborhoods.size and every home in 0..city.neighborhoods.size {
-    assigned.assignments.sum(sent => if sent.neighborhood == home { sent.families } else { 0 })
-        + assigned.unserved[home]
+    sent_from(assigned.assignments, home) + assigned.unserved[home]
       == city.neighborhoods[home].families
   }
 }
@@ -48,10 +47,23 @@ pub spec fn counts_every_family(city: City, assigned: Flow) -> Bool {
 // No stop is sent more families than its host's capacity.
 pub spec fn loads_fit(city: City, stops: [Size], assigned: Flow) -> Bool {
   every stop in 0..stops.size {
-    city.hosts.get(stops[stop]) is some(host)
-      and assigned.assignments.sum(sent => if sent.stop == stop { sent.families } else { 0 })
-        <= host.capacity
+    city.hosts.get(stops[stop]) is some(host) and load(assigned.assignments, stop) <= host.capacity
   }
+}
+
+// No allowed way of assigning the families to these stops is better.
+pub spec fn is_best(city: City, stops: [Size], assigned: Flow) -> Bool {
+  every other: Flow {
+    if is_allowed(city, stops, other) { not is_better(other, assigned) }
+  }
+}
+
+pub spec fn sent_from(assignments: [Assignment], neighborhood: Int) -> Int {
+  assignments.sum(sent => if sent.neighborhood == neighborhood { sent.families } else { 0 })
+}
+
+pub spec fn load(assignments: [Assignment], stop: Int) -> Int {
+  assignments.sum(sent => if sent.stop == stop { sent.families } else { 0 })
 }
 
 pub spec fn served(assignments: [Assignment]) -> Int { assignments.sum(sent => sent.families) }

@@ -38,8 +38,11 @@ type Outlet {
 
 pub data Offer { capacity: Int, costs: List<Int?> }
 
-// Returns how much each outlet gets from each source. There has to be a way to send everything.
-pub fn solve(supplies: [Int], offers: [Offer]) -> List<List<Int>> {
+// What one outlet gets from each source, and its final price, which is 0 unless it's full.
+pub data Intake { sent: List<Int>, price: Int }
+
+// Returns each outlet's intake. There has to be a way to send everything.
+pub fn solve(supplies: [Int], offers: [Offer]) -> List<Intake> {
   require offers.all(offer => offer.costs.size == supplies.size)
 
   var outlets = offers.map(offer => Outlet {
@@ -63,7 +66,7 @@ pub fn solve(supplies: [Int], offers: [Offer]) -> List<List<Int>> {
     }
   }
 
-  outlets.map(outlet => outlet.sent)
+  outlets.map(outlet => Intake { sent: outlet.sent, price: outlet.price })
 }
 
 // Returns the outlet with room that's cheapest to reach. Its arrivals lead back along the path.
