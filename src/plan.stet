@@ -3,6 +3,7 @@
 import ./city { City, Families, Host }
 import ./flow { Assignment, Flow, Score, Stop }
 import ./geo
+import ./optimal
 import ./rules
 
 // `stops` has the position of each stop's host in the city's list.
@@ -14,9 +15,16 @@ pub type Plan {
   claim rules.are_at_hosts(@city, @stops)
   claim rules.keeps_pins(@city, @stops)
   claim rules.is_allowed(@city, @stops, @flow)
+  claim rules.is_best(@city, @stops, @flow)
 
 pub fn sites(city: City, stops: [Size]) -> List<Stop> {
   stops.map(host => Stop { at: city.hosts[host].at, capacity: city.hosts[host].capacity })
+}
+
+// Returns the score that a plan at these hosts would have. The search tries thousands of choices,
+// and only pays for checking those that it makes into plans.
+pub fn trial_score(city: City, stops: [Size]) -> Score {
+  flow.score(flow.assign(city, sites(city, stops)).assignments)
 }
 
 // Assigns the city's families to stops at these hosts.
@@ -24,8 +32,12 @@ pub fn Plan.new(city: Frozen<City>, take stops: List<Size>) -> Plan {
   proved require rules.are_at_hosts(city, stops), rules.keeps_pins(city, stops)
   claim result.city == city and result.stops == old stops
 
-  assigned = flow.assign(city, sites(city, stops))
+  (assigned, prices) = flow.assign_with_prices(city, sites(city, stops))
   if not is_valid(city, stops, assigned) { panic("the least-cost flow broke a rule") }
+  if not optimal.is_shown_best(city, stops, assigned, prices) {
+    panic("the least-cost flow couldn't be shown to be the best")
+  }
+
   Plan { city, stops, flow: assigned }
 }
 
@@ -96,9 +108,13 @@ pub fn Plan.with_stop_moved(self, stop: Size, host: Size) -> Plan {
   proved require host < @city.hosts.size and not @stops.has(host)
   claim result.city == @city and result.stops.size == @stops.size
 
+  Plan.new(@city, @stops_after_move(stop, host))
+}
+
+pub fn Plan.stops_after_move(self, stop: Size, host: Size) -> List<Size> {
   var stops = @stops
   stops[stop] = host
-  Plan.new(@city, stops)
+  stops
 }
 
 // Returns the hosts that have no stop.

@@ -42,3 +42,9 @@ test "the check refuses a stop or a neighborhood that doesn't exist" {
   expect not accepts([Assignment { ..from_west, stop: 2 }, from_east], [1, 0])
   expect not accepts([Assignment { ..from_west, neighborhood: 2 }, from_east], [5, 0])
 }
+
+test "a trial scores the same as the plan that's made from it" (seed: u64) {
+  city = towns.random_city(seed, max_homes: 10, max_hosts: 7, max_families: 30)
+  stops = List.filled_by(city.hosts.size, position => Size(position))
+  expect trial_score(city, stops) == Plan.new(Frozen.of(city), stops).score()
+}

@@ -50,7 +50,7 @@ fn add_best_host(start: Plan) -> Plan {
   claim result.city == start.city and result.stops.size == start.stops.size + 1
 
   free = plan.free_hosts(start.city, start.stops)
-  scores = parallel.map(free, host => start.with_stop_at(host).score())
+  scores = parallel.map(free, host => plan.trial_score(start.city, start.stops + [host]))
   best = scores.find_max_by(score => score.rank())
     else panic("there are at least as many hosts as stops")
   start.with_stop_at(free[best])
@@ -84,7 +84,9 @@ fn better_host(start: Plan, stop: Size) -> Plan? {
 
   if start.host(stop).is_pinned { return none }
   free = plan.free_hosts(start.city, start.stops)
-  scores = parallel.map(free, host => start.with_stop_moved(stop, host).score())
+  scores =
+    parallel.map(free, host => plan.trial_score(start.city, start.stops_after_move(stop, host)))
   best = try scores.find_max_by(score => score.rank())
-  if scores[best].beats(start.score()) { start.with_stop_moved(stop, free[best]) } else { none }
+  moved = start.with_stop_moved(stop, free[best])
+  if moved.beats(start) { moved } else { none }
 }
