@@ -99,7 +99,10 @@ pub fn Plan.host(self, stop: Size) -> read Host { @city.hosts[@stops[stop]] }
 pub fn Plan.with_stop_at(self, host: Size) -> Plan {
   proved require host < @city.hosts.size and not @stops.has(host)
   claim result.city == @city and result.stops == @stops + [host]
+  claim not rules.is_better(@flow, result.flow)
 
+  // The families could all stay where they are, and the new plan is the best.
+  prove rules.is_allowed(@city, @stops + [host], @flow)
   Plan.new(@city, @stops + [host])
 }
 

@@ -3,10 +3,9 @@ import parallel
 import ./city { City }
 import ./plan { Plan }
 import ./relocate { relocate }
-import ./rules
+import ./rules { is_better }
 
-// Returns a plan for each number of stops, from just the pinned ones up to `most`. Each grows out
-// of the one before, so it never serves fewer families, and none of them depends on `most`.
+// Returns a plan for each number of stops, from just the pinned ones up to `most`.
 pub fn plans_up_to(city: City, most: Size) -> List<Plan> {
   require city.pinned_count() <= most <= city.hosts.size
   claim result.size == most - city.pinned_count() + 1
@@ -14,10 +13,29 @@ pub fn plans_up_to(city: City, most: Size) -> List<Plan> {
     found.city == Frozen.of(city) and found.stops.size == city.pinned_count() + added
   }
 
-  var plans: List<Plan> = [Plan.new(Frozen.of(city), pinned_hosts(city))]
+  // Each grows out of the one before, and never serves fewer families, or as many with more travel.
+  claim identical(result[0], only_pinned(city))
+  claim every next in 1..result.size { identical(result[next], grow(result[next - 1])) }
+  claim every next in 1..result.size { not is_better(result[next - 1].flow, result[next].flow) }
+
+  var plans: List<Plan> = [only_pinned(city)]
   for last in 0..most - city.pinned_count() { plans.push(grow(plans[last])) }
   plans
 }
+
+// The plan that's priced for an extra stop is the one that asking for that many stops gives,
+// however many extra stops either run prices.
+pub proof fn priced_is_as_asked(city: City, most: Size, other_most: Size, added: Size) {
+  require city.pinned_count() + added <= most <= city.hosts.size
+  require city.pinned_count() + added <= other_most <= city.hosts.size
+  claim if plans_up_to(city, most) returns priced and plans_up_to(city, other_most) returns asked {
+    identical(priced[added], asked[added])
+  }
+
+  if added > 0 { priced_is_as_asked(city, most, other_most, added - 1) }
+}
+
+fn only_pinned(city: City) -> Plan { Plan.new(Frozen.of(city), pinned_hosts(city)) }
 
 fn pinned_hosts(city: City) -> List<Size> {
   claim rules.are_at_hosts(city, result)
@@ -35,6 +53,7 @@ fn pinned_hosts(city: City) -> List<Size> {
 // Adds one stop, and lets the others move to make the most of it.
 fn grow(start: Plan) -> Plan {
   claim result.city == start.city and result.stops.size == start.stops.size + 1
+  claim not is_better(start.flow, result.flow)
 
   added = add_best_host(start)
   settled = relocate(added)
@@ -48,6 +67,7 @@ fn grow(start: Plan) -> Plan {
 
 fn add_best_host(start: Plan) -> Plan {
   claim result.city == start.city and result.stops.size == start.stops.size + 1
+  claim not is_better(start.flow, result.flow)
 
   free = plan.free_hosts(start.city, start.stops)
   scores = parallel.map(free, host => plan.trial_score(start.city, start.stops + [host]))
@@ -60,6 +80,7 @@ fn add_best_host(start: Plan) -> Plan {
 // median can't see: the hosts' capacities, and the families that no stop reaches yet.
 fn swap_hosts(start: Plan) -> Plan {
   claim result.city == start.city and result.stops.size == start.stops.size
+  claim not is_better(start.flow, result.flow)
 
   var current = start, stop: Size = 0, untried = start.stops.size
   while untried > 0 {
@@ -79,7 +100,9 @@ fn swap_hosts(start: Plan) -> Plan {
 fn better_host(start: Plan, stop: Size) -> Plan? {
   require stop < start.stops.size
   claim if result is some(moved) {
-    moved.city == start.city and moved.stops.size == start.stops.size
+    moved.city == start.city
+      and moved.stops.size == start.stops.size
+      and is_better(moved.flow, start.flow)
   }
 
   if start.host(stop).is_pinned { return none }
