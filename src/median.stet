@@ -9,6 +9,9 @@ data Weight { position: Int, families: Families }
 
 // On a street grid, each coordinate can be chosen alone. Returns none if there are no families.
 pub fn center(users: [Users]) -> Point? {
+  claim (result is none) == every group in users { group.families == 0 }
+  claim if result is some(point) { is_center(users, point) }
+
   if users.all(group => group.families == 0) { return none }
   latitudes = users.map(group => Weight { position: group.at.latitude, families: group.families })
   longitudes = users.map(group => Weight { position: group.at.longitude, families: group.families })
@@ -18,10 +21,22 @@ pub fn center(users: [Users]) -> Point? {
   }
 }
 
+// At most half of the families are to the north of the point, and the same for each other side.
+pub spec fn is_center(users: [Users], point: Point) -> Bool {
+  total = users.sum(group => group.families)
+  north = users.sum(group => if group.at.latitude > point.latitude { group.families } else { 0 })
+  south = users.sum(group => if group.at.latitude < point.latitude { group.families } else { 0 })
+  east = users.sum(group => if group.at.longitude > point.longitude { group.families } else { 0 })
+  west = users.sum(group => if group.at.longitude < point.longitude { group.families } else { 0 })
+  2 * north <= total and 2 * south <= total and 2 * east <= total and 2 * west <= total
+}
+
 // Bisects for the lowest position that has at most half of the families above it.
 fn along_line(weights: [Weight], bound: Size) -> Int {
   proved require every weight in weights { -bound <= weight.position <= bound }
   claim -bound <= result <= bound
+  claim 2 * below(weights, result) <= weights.sum(weight => weight.families)
+  claim 2 * above(weights, result) <= weights.sum(weight => weight.families)
   claim every other: Int { travel(weights, result) <= travel(weights, other) }
 
   total = weights.sum(weight => weight.families)

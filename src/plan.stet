@@ -123,6 +123,7 @@ pub fn Plan.stops_after_move(self, stop: Size, host: Size) -> List<Size> {
 // Returns the hosts that have no stop.
 pub fn free_hosts(city: City, stops: [Size]) -> List<Size> {
   claim every host in result { host < city.hosts.size and not stops.has(host) }
+  claim every host in 0..city.hosts.size { stops.has(host) or result.has(host) }
 
   var free = List<Size>()
   for host in 0..city.hosts.size {

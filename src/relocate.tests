@@ -12,7 +12,7 @@ fn two_clusters() -> City {
 test "stops drift to the medians, and settle on the nearest hosts" {
   city = two_clusters()
   start = Plan.new(Frozen.of(city), [0, 1])
-  expect drift(start).map(site => site.at) == [point(1), point(21)]
+  expect drift(start).sites.map(site => site.at) == [point(1), point(21)]
   expect relocate(start).stops == [2, 3]
 }
 
@@ -20,7 +20,7 @@ test "a pinned stop neither drifts nor settles elsewhere" {
   var city = two_clusters()
   city.hosts[0].is_pinned = true
   start = Plan.new(Frozen.of(city), [0, 1])
-  expect drift(start).map(site => site.at) == [point(9), point(21)]
+  expect drift(start).sites.map(site => site.at) == [point(9), point(21)]
   expect relocate(start).stops == [0, 3]
 }
 
@@ -31,12 +31,12 @@ test "a stop moves again when its users change" {
     max_trip: 3,
   }
 
-  expect drift(Plan.new(Frozen.of(city), [0]))[0].at == point(6)
+  expect drift(Plan.new(Frozen.of(city), [0])).sites[0].at == point(6)
 }
 
 test "a stop doesn't drift to a median that serves fewer families" {
   city = City { neighborhoods: [home(0, 9), home(4, 1)], hosts: [host(2, 50)], max_trip: 2 }
-  expect drift(Plan.new(Frozen.of(city), [0]))[0].at == point(2)
+  expect drift(Plan.new(Frozen.of(city), [0])).sites[0].at == point(2)
 }
 
 test "two stops that want the same host don't both get it" {
@@ -47,4 +47,13 @@ test "two stops that want the same host don't both get it" {
   }
 
   expect relocate(Plan.new(Frozen.of(city), [0, 1])).stops == [2, 3]
+}
+
+test "a stop's users are the families assigned to it" {
+  city = two_clusters()
+  expect users_of(city, Plan.new(Frozen.of(city), [0, 1]).flow, 1) == [
+    Users { at: point(20), families: 5 },
+    Users { at: point(21), families: 9 },
+    Users { at: point(22), families: 5 },
+  ]
 }

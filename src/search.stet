@@ -55,6 +55,9 @@ fn grow(start: Plan) -> Plan {
   claim result.city == start.city and result.stops.size == start.stops.size + 1
   claim not is_better(start.flow, result.flow)
 
+  // The plan is at least as good as what comes of moving the stops to their users' medians.
+  claim not is_better(swap_hosts(relocate(add_best_host(start))).flow, result.flow)
+
   added = add_best_host(start)
   settled = relocate(added)
   from_settled = swap_hosts(settled)

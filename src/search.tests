@@ -16,6 +16,18 @@ test "the first stop moves aside for the second" {
     == ["[]", "[1]", "[0, 2]", "[0, 1, 2]"]
 }
 
+test "moving to the medians finds a pair of hosts that no single swap leads to" {
+  city = City {
+    neighborhoods: [home(1, 2, north: 7), home(5, 5, north: 1), home(6, 1, north: 1)],
+    hosts: [host(7, 6, north: 3), host(4, 3), host(0, 7, north: 1), host(3, 3, north: 6)],
+    max_trip: 13,
+  }
+
+  plans = plans_up_to(city, 2)
+  expect plans[2].stops == [0, 3] and plans[2].score() == best_of_every_choice(city, 2)
+  expect plans[2].beats(swap_hosts(add_best_host(plans[1])))
+}
+
 test "a roomy host is chosen over a small one at the median" {
   city = City { neighborhoods: [home(0, 40)], hosts: [host(0, 10), host(2, 40)], max_trip: 3 }
   expect plans_up_to(city, 1)[1].stops == [1]
