@@ -37,6 +37,30 @@ pub fn score(assignments: [Assignment]) -> Score {
   total
 }
 
+// Returns the served families' average trip, to the nearest hundredth of a mile, with a half
+// rounded up.
+pub fn average_trip(assignments: [Assignment]) -> i128? {
+  spec served = rules.served(assignments)
+  claim (result is none) == (served == 0)
+  claim if result is some(average) {
+    -served < 2 * (average * served - rules.travel(assignments)) <= served
+  }
+
+  total = score(assignments)
+  if total.served == 0 { return none }
+  (2 * total.travel + total.served).floor_div(2 * i128(total.served))
+}
+
+pub fn longest_trip(assignments: [Assignment]) -> Miles? {
+  claim (result is none) == assignments.is_empty()
+  claim if result is some(longest) {
+    (any sent in assignments { sent.trip == longest })
+      and every sent in assignments { sent.trip <= longest }
+  }
+
+  assignments.max_by(sent => sent.trip)?.trip
+}
+
 // Serves as many families as the capacities and the trip limit allow, with the least total travel.
 // The assignments are in order of neighborhood, and then of stop.
 pub fn assign(city: City, stops: [Stop]) -> Flow { assign_with_prices(city, stops).0 }

@@ -119,3 +119,10 @@ test "larger cities score the same as with a general solver" {
 test "any city on Earth scores the same as with a general solver" (city: City, stops: List<Stop>) {
   expect score(assign(city, stops).assignments) == score(assign_by_network(city, stops).assignments)
 }
+
+test "an average is weighted by families, and half a hundredth is rounded up" {
+  near = Assignment { neighborhood: 0, stop: 0, families: 3, trip: 1 }
+  far = Assignment { ..near, families: 1, trip: 1.02 }
+  expect average_trip([near, far]) == 101 and longest_trip([near, far]) == 1.02
+  expect average_trip([near, Assignment { ..far, trip: 1.01 }]) == 100
+}

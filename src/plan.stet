@@ -16,6 +16,7 @@ pub type Plan {
   claim rules.keeps_pins(@city, @stops)
   claim rules.is_allowed(@city, @stops, @flow)
   claim rules.is_best(@city, @stops, @flow)
+  claim every sent in @flow.assignments { sent.families > 0 }
 
 pub fn sites(city: City, stops: [Size]) -> List<Stop> {
   stops.map(host => Stop { at: city.hosts[host].at, capacity: city.hosts[host].capacity })
@@ -47,6 +48,9 @@ fn is_valid(city: City, stops: [Size], assigned: Flow) -> Bool {
   claim if result { rules.trips_are_within_limit(city, stops, assigned) }
   claim if result { rules.counts_every_family(city, assigned) }
   claim if result { rules.loads_fit(city, stops, assigned) }
+  claim if result {
+    every sent in assigned.assignments { sent.families > 0 }
+  }
 
   homes = city.neighborhoods
   var served = List.filled(homes.size, 0), loads = List.filled(stops.size, 0)
@@ -68,6 +72,7 @@ fn is_valid(city: City, stops: [Size], assigned: Flow) -> Bool {
     }
 
     if next.neighborhood >= homes.size or next.stop >= stops.size { return false }
+    if next.families == 0 { return false }
     trip = geo.trip(homes[next.neighborhood].at, city.hosts[stops[next.stop]].at)
     if next.trip != trip or trip > city.max_trip { return false }
     served[next.neighborhood] += next.families
@@ -87,6 +92,13 @@ fn is_valid(city: City, stops: [Size], assigned: Flow) -> Bool {
 }
 
 pub fn Plan.score(self) -> Score { flow.score(@flow.assignments) }
+
+pub fn Plan.unserved(self) -> Int {
+  claim result == @city.neighborhoods.sum(home => home.families) - rules.served(@flow.assignments)
+
+  proof rules.totals_add_up(@city, @stops, @flow)
+  @flow.unserved.sum()
+}
 
 pub fn Plan.beats(self, other: Plan) -> Bool {
   claim result == rules.is_better(@flow, other.flow)

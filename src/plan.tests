@@ -28,6 +28,10 @@ test "the check refuses a family that's lost or counted twice" {
   expect not accepts([from_west, from_east, from_east], [1, 0])
 }
 
+test "the check refuses an assignment of nobody, whose trip could pass for the longest" {
+  expect not accepts([Assignment { ..from_west, families: 0 }, from_east], [5, 0])
+}
+
 test "the check refuses an overfull stop" {
   expect not accepts([Assignment { ..from_west, families: 5 }, from_east], [0, 0])
 }

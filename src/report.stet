@@ -23,7 +23,7 @@ fn summary(chosen: Plan) -> Text {
   sent = chosen.flow.assignments
   rows: List<List<Text>> = [
     ["Families served", chosen.score().served.with_commas()],
-    ["Families unserved", chosen.flow.unserved.sum().with_commas()],
+    ["Families unserved", chosen.unserved().with_commas()],
     ["Average trip", average_trip(sent)],
     ["Longest trip", longest_trip(sent)],
     ["Trip limit", "{chosen.city.max_trip}"],
@@ -89,7 +89,7 @@ pub fn gains(plans: [Plan]) -> Text {
     rows.push([
       "{option.stops.size}",
       option.score().served.with_commas(),
-      option.flow.unserved.sum().with_commas(),
+      option.unserved().with_commas(),
       average_trip(option.flow.assignments),
       longest_trip(option.flow.assignments),
       miles(option.score().travel),
@@ -140,16 +140,11 @@ fn gain(before: Score, after: Score) -> Text {
   "serves {(after.served - before.served).with_noun("more family", "more families")}, and {travel}"
 }
 
-// The average is over the served families, to the nearest hundredth.
-fn average_trip(sent: [Assignment]) -> Text {
-  total = flow.score(sent)
-  if total.served == 0 { return "-" }
-  miles((2 * total.travel + total.served) / (2 * total.served))
-}
+fn average_trip(sent: [Assignment]) -> Text { miles(flow.average_trip(sent) else return "-") }
 
 fn longest_trip(sent: [Assignment]) -> Text {
-  longest = sent.max_by(assignment => assignment.trip) else return "-"
-  "{longest.trip}"
+  longest = flow.longest_trip(sent) else return "-"
+  "{longest}"
 }
 
 // A total of many trips may not fit in a `Miles`.

@@ -79,3 +79,28 @@ pub spec fn is_better(a: Flow, b: Flow) -> Bool {
     or (served(a.assignments) == served(b.assignments)
       and travel(a.assignments) < travel(b.assignments))
 }
+
+// The served and the unserved are all of the city's families.
+pub proof fn totals_add_up(city: City, stops: [Size], assigned: Flow) {
+  require is_allowed(city, stops, assigned)
+  claim served(assigned.assignments) + assigned.unserved.sum()
+    == city.neighborhoods.sum(home => home.families)
+
+  served_by_neighborhood(assigned.assignments, city.neighborhoods.size)
+}
+
+proof fn served_by_neighborhood(assignments: [Assignment], count: Int) {
+  require every sent in assignments { sent.neighborhood < count }
+  claim served(assignments) == range_list(0, count).sum(home => sent_from(assignments, home))
+
+  if assignments.last() is some(last) {
+    rest = assignments[..assignments.size - 1]
+    served_by_neighborhood(rest, count)
+    sum_differs_at(
+      range_list(0, count),
+      last.neighborhood,
+      home => sent_from(assignments, home),
+      home => sent_from(rest, home),
+    )
+  }
+}
