@@ -5,6 +5,7 @@ import ./city { Neighborhood }
 import ./flow { Assignment, Score }
 import ./geo
 import ./plan { Plan }
+import ./rules
 
 table Obstacle     | explanation: Str {
   no_host_in_reach | "no listed host is within the limit"
@@ -12,67 +13,157 @@ table Obstacle     | explanation: Str {
   stops_are_full   | "the stops within the limit are full"
 }
 
+// `header` is empty if the rows have labels of their own.
+data Table {
+  title: Text,
+  header: List<Text>,
+  alignments: List<unicode.Align>,
+  rows: List<List<Text>>,
+}
+
 pub fn describe(chosen: Plan) -> Text {
-  var sections: List<Text> = [summary(chosen), stops(chosen)]
-  if not chosen.flow.assignments.is_empty() { sections.push(assignments(chosen)) }
-  if chosen.flow.unserved.any(families => families > 0) { sections.push(unserved(chosen)) }
-  sections.join("\n")
+  claim result
+    == summary(chosen).text()
+      + further_section(stops(chosen))
+      + further_section(assignments(chosen))
+      + further_section(unserved(chosen))
+
+  var text = summary(chosen).text()
+  text += further_section(stops(chosen))
+  text += further_section(assignments(chosen))
+  text += further_section(unserved(chosen))
+  text
 }
 
-fn summary(chosen: Plan) -> Text {
+fn further_section(section: Table) -> Text {
+  claim if not section.rows.is_empty() { result == "\n" + section.text() }
+
+  if section.rows.is_empty() { "" } else { "\n" + section.text() }
+}
+
+fn summary(chosen: Plan) -> Table {
+  spec served = rules.served(chosen.flow.assignments)
+  spec families = chosen.city.neighborhoods.sum(home => home.families)
+  claim result.rows.size == 5
+  claim result.rows[0] == ["Families served", decimal_with_commas(served)]
+  claim result.rows[1] == ["Families unserved", decimal_with_commas(families - served)]
+  claim result.rows[2] == ["Average trip", average_trip(chosen.flow.assignments)]
+  claim result.rows[3] == ["Longest trip", longest_trip(chosen.flow.assignments)]
+  claim result.rows[4] == ["Trip limit", "{chosen.city.max_trip}"]
+
   sent = chosen.flow.assignments
-  rows: List<List<Text>> = [
-    ["Families served", chosen.score().served.with_commas()],
-    ["Families unserved", chosen.unserved().with_commas()],
-    ["Average trip", average_trip(sent)],
-    ["Longest trip", longest_trip(sent)],
-    ["Trip limit", "{chosen.city.max_trip}"],
+  Table {
+    title: "Plan for {chosen.stops.size.with_noun("stop")} (trips are in miles, one way)",
+    header: [],
+    alignments: [:left, :right],
+    rows: [
+      ["Families served", chosen.score().served.with_commas()],
+      ["Families unserved", chosen.unserved().with_commas()],
+      ["Average trip", average_trip(sent)],
+      ["Longest trip", longest_trip(sent)],
+      ["Trip limit", "{chosen.city.max_trip}"],
+    ],
+  }
+}
+
+fn stops(chosen: Plan) -> Table {
+  claim result.rows.size == chosen.stops.size
+  claim every stop, row in result.rows { row == stop_row(chosen, stop) }
+
+  Table {
+    title: "Stops",
+    header: ["Host", "Families", "Capacity", "Average", "Longest", "Pinned"],
+    alignments: [:left, :right, :right, :right, :right],
+    rows: List.filled_by(chosen.stops.size, stop => stop_row(chosen, stop)),
+  }
+}
+
+fn stop_row(chosen: Plan, stop: Size) -> List<Text> {
+  require stop < chosen.stops.size
+  spec listed = chosen.city.hosts[chosen.stops[stop]]
+  spec users = chosen.flow.assignments.filter(sent => sent.stop == stop)
+  claim result.size == 6 and result[0] == listed.name
+  claim result[1] == decimal_with_commas(rules.load(chosen.flow.assignments, stop))
+  claim result[2] == decimal_with_commas(listed.capacity)
+  claim result[3] == average_trip(users) and result[4] == longest_trip(users)
+  claim (result[5] == "yes") == listed.is_pinned
+
+  host = chosen.host(stop)
+  sent = chosen.flow.assignments.filter(assignment => assignment.stop == stop)
+  [
+    host.name,
+    flow.score(sent).served.with_commas(),
+    host.capacity.with_commas(),
+    average_trip(sent),
+    longest_trip(sent),
+    if host.is_pinned { "yes" } else { "no" },
   ]
-  title = "Plan for {chosen.stops.size.with_noun("stop")} (trips are in miles, one way)"
-  section(title, rows, [:left, :right])
 }
 
-fn stops(chosen: Plan) -> Text {
-  var rows: List<List<Text>> = [["Host", "Families", "Capacity", "Average", "Longest", "Pinned"]]
-  for stop in 0..chosen.stops.size {
-    host = chosen.host(stop)
-    sent = chosen.flow.assignments.filter(assignment => assignment.stop == stop)
-    rows.push([
-      host.name,
-      flow.score(sent).served.with_commas(),
-      host.capacity.with_commas(),
-      average_trip(sent),
-      longest_trip(sent),
-      if host.is_pinned { "yes" } else { "no" },
-    ])
-  }
-
-  section("Stops", rows, [:left, :right, :right, :right, :right])
-}
-
-fn assignments(chosen: Plan) -> Text {
-  var rows: List<List<Text>> = [["Neighborhood", "Families", "Trip", "Stop"]]
-  for sent in chosen.flow.assignments {
+fn assignments(chosen: Plan) -> Table {
+  claim result.rows.size == chosen.flow.assignments.size
+  claim every position, sent in chosen.flow.assignments {
     home = chosen.city.neighborhoods[sent.neighborhood]
-    rows.push([home.name, sent.families.with_commas(), "{sent.trip}", chosen.host(sent.stop).name])
+    host = chosen.city.hosts[chosen.stops[sent.stop]]
+    result.rows[position]
+      == [home.name, decimal_with_commas(sent.families), "{geo.trip(home.at, host.at)}", host.name]
   }
 
-  section("Assignments", rows, [:left, :right, :right])
+  Table {
+    title: "Assignments",
+    header: ["Neighborhood", "Families", "Trip", "Stop"],
+    alignments: [:left, :right, :right],
+    rows: chosen.flow.assignments.map(sent => [
+      chosen.city.neighborhoods[sent.neighborhood].name,
+      sent.families.with_commas(),
+      "{sent.trip}",
+      chosen.host(sent.stop).name,
+    ]),
+  }
 }
 
-fn unserved(chosen: Plan) -> Text {
-  var rows: List<List<Text>> = [["Neighborhood", "Families", "Why"]]
-  for position, home in chosen.city.neighborhoods {
-    families = chosen.flow.unserved[position]
-    if families > 0 {
-      rows.push([home.name, families.with_commas(), obstacle(chosen, home).explanation])
-    }
+fn unserved(chosen: Plan) -> Table {
+  spec homes = chosen.city.neighborhoods
+  spec short = range_list(0, homes.size).filter(home => chosen.flow.unserved[home] > 0)
+  claim result.rows.size == short.size
+  claim every position, home in short { result.rows[position] == unserved_row(chosen, home) }
+
+  var left_out = List<Size>()
+  for home, families in chosen.flow.unserved {
+    invariant left_out == range_list(0, home).filter(earlier => chosen.flow.unserved[earlier] > 0)
+
+    if families > 0 { left_out.push(home) }
   }
 
-  section("Unserved", rows, [:left, :right])
+  Table {
+    title: "Unserved",
+    header: ["Neighborhood", "Families", "Why"],
+    alignments: [:left, :right],
+    rows: left_out.map(home => unserved_row(chosen, home)),
+  }
+}
+
+fn unserved_row(chosen: Plan, neighborhood: Size) -> List<Text> {
+  require neighborhood < chosen.city.neighborhoods.size
+  spec listed = chosen.city.neighborhoods[neighborhood]
+  spec served = rules.sent_from(chosen.flow.assignments, neighborhood)
+  claim result == [
+    listed.name,
+    decimal_with_commas(listed.families - served),
+    obstacle(chosen, listed).explanation,
+  ]
+
+  home = chosen.city.neighborhoods[neighborhood]
+  [home.name, chosen.flow.unserved[neighborhood].with_commas(), obstacle(chosen, home).explanation]
 }
 
 fn obstacle(chosen: Plan, home: Neighborhood) -> Obstacle {
+  spec limit = chosen.city.max_trip
+  claim (result == :no_host_in_reach)
+    == every host in chosen.city.hosts { geo.trip(home.at, host.at) > limit }
+  claim (result == :stops_are_full)
+    == any host in chosen.stops { geo.trip(home.at, chosen.city.hosts[host].at) <= limit }
+
   in_reach = chosen.city.hosts.map(host => geo.trip(home.at, host.at) <= chosen.city.max_trip)
   if chosen.stops.any(host => in_reach[host]) { return :stops_are_full }
   if in_reach.has(true) { :no_stop_in_reach } else { :no_host_in_reach }
@@ -82,21 +173,7 @@ fn obstacle(chosen: Plan, home: Neighborhood) -> Obstacle {
 pub fn gains(plans: [Plan]) -> Text {
   require plans.size > 0
 
-  var rows: List<List<Text>> = [
-    ["Stops", "Served", "Unserved", "Average", "Longest", "Total miles"],
-  ]
-  for option in plans {
-    rows.push([
-      "{option.stops.size}",
-      option.score().served.with_commas(),
-      option.unserved().with_commas(),
-      average_trip(option.flow.assignments),
-      longest_trip(option.flow.assignments),
-      miles(option.score().travel),
-    ])
-  }
-
-  var text = section("Gain from each extra stop", rows, [:right; 6]) + "\n"
+  var text = comparison(plans).text() + "\n"
   for next in 1..plans.size { text += extra_stop(plans[next - 1], plans[next]) }
   largest = plans[plans.size - 1]
   if largest.stops.size == largest.city.hosts.size {
@@ -104,6 +181,26 @@ pub fn gains(plans: [Plan]) -> Text {
   }
 
   text
+}
+
+fn comparison(plans: [Plan]) -> Table {
+  Table {
+    title: "Gain from each extra stop",
+    header: ["Stops", "Served", "Unserved", "Average", "Longest", "Total miles"],
+    alignments: List.filled(6, :right),
+    rows: plans.map(option => comparison_row(option)),
+  }
+}
+
+fn comparison_row(option: Plan) -> List<Text> {
+  [
+    "{option.stops.size}",
+    option.score().served.with_commas(),
+    option.unserved().with_commas(),
+    average_trip(option.flow.assignments),
+    longest_trip(option.flow.assignments),
+    miles(option.score().travel),
+  ]
 }
 
 fn extra_stop(before: Plan, after: Plan) -> Text {
@@ -140,9 +237,15 @@ fn gain(before: Score, after: Score) -> Text {
   "serves {(after.served - before.served).with_noun("more family", "more families")}, and {travel}"
 }
 
-fn average_trip(sent: [Assignment]) -> Text { miles(flow.average_trip(sent) else return "-") }
+fn average_trip(sent: [Assignment]) -> Text {
+  claim if flow.average_trip(sent) is some(average) { result == miles(average) }
+
+  miles(flow.average_trip(sent) else return "-")
+}
 
 fn longest_trip(sent: [Assignment]) -> Text {
+  claim if flow.longest_trip(sent) is some(longest) { result == "{longest}" }
+
   longest = flow.longest_trip(sent) else return "-"
   "{longest}"
 }
@@ -154,7 +257,8 @@ fn miles(hundredths: i128) -> Text {
   "{hundredths / 100}.{Int(hundredths % 100).zero_pad(2)}".with_commas()
 }
 
-fn section(title: Str, rows: [List<Text>], alignments: [unicode.Align]) -> Text {
-  aligned = unicode.format_table(rows, alignments)
-  "{title}\n" + aligned.lines().map(line => "  {line}\n").join("")
+fn Table.text(self) -> Text {
+  rows = if @header.is_empty() { @rows } else { [@header] + @rows }
+  aligned = unicode.format_table(rows, @alignments)
+  "{@title}\n" + aligned.lines().map(line => "  {line}\n").join("")
 }
