@@ -169,21 +169,28 @@ fn obstacle(chosen: Plan, home: Neighborhood) -> Obstacle {
   if in_reach.has(true) { :no_stop_in_reach } else { :no_host_in_reach }
 }
 
-// Compares each plan with the one before it, which has one stop fewer. The first is the chosen one.
+// Each plan is for the same city as the one before, has one more stop, and is no worse.
+pub spec fn are_successive(plans: [Plan]) -> Bool {
+  every next in 1..plans.size {
+    plans[next].city == plans[next - 1].city
+      and plans[next].stops.size == plans[next - 1].stops.size + 1
+      and not rules.is_better(plans[next - 1].flow, plans[next].flow)
+  }
+}
+
+// Compares each plan with the one before it. The first is the chosen one.
 pub fn gains(plans: [Plan]) -> Text {
   require plans.size > 0
+  proved require are_successive(plans)
+  claim result == comparison(plans).text() + "\n" + remarks(plans).join("")
 
-  var text = comparison(plans).text() + "\n"
-  for next in 1..plans.size { text += extra_stop(plans[next - 1], plans[next]) }
-  largest = plans[plans.size - 1]
-  if largest.stops.size == largest.city.hosts.size {
-    text += "  No host is left for another stop.\n"
-  }
-
-  text
+  comparison(plans).text() + "\n" + remarks(plans).join("")
 }
 
 fn comparison(plans: [Plan]) -> Table {
+  claim result.rows.size == plans.size
+  claim every position, option in plans { result.rows[position] == comparison_row(option) }
+
   Table {
     title: "Gain from each extra stop",
     header: ["Stops", "Served", "Unserved", "Average", "Longest", "Total miles"],
@@ -193,6 +200,14 @@ fn comparison(plans: [Plan]) -> Table {
 }
 
 fn comparison_row(option: Plan) -> List<Text> {
+  spec sent = option.flow.assignments
+  spec families = option.city.neighborhoods.sum(home => home.families)
+  claim result.size == 6 and result[0] == "{option.stops.size}"
+  claim result[1] == decimal_with_commas(rules.served(sent))
+  claim result[2] == decimal_with_commas(families - rules.served(sent))
+  claim result[3] == average_trip(sent) and result[4] == longest_trip(sent)
+  claim result[5] == miles(flow.score(sent).travel)
+
   [
     "{option.stops.size}",
     option.score().served.with_commas(),
@@ -203,26 +218,70 @@ fn comparison_row(option: Plan) -> List<Text> {
   ]
 }
 
-fn extra_stop(before: Plan, after: Plan) -> Text {
-  var text = "  Stop {after.stops.size} {gain(before.score(), after.score())}.\n"
-  if not after.beats(before) { return text }
-  for host in after.stops {
-    if not before.stops.has(host) { text += "    Open {host_name(after, host)}\n" }
+// Returns the remark on each extra stop, and then says if there can be no more.
+fn remarks(plans: [Plan]) -> List<Text> {
+  require plans.size > 0
+  spec last = plans[plans.size - 1]
+  claim result.size == plans.size - if last.stops.size < last.city.hosts.size { 1 } else { 0 }
+  claim every next in 1..plans.size { result[next - 1] == extra_stop(plans[next - 1], plans[next]) }
+
+  var lines = List.filled_by(plans.size - 1, at => extra_stop(plans[at], plans[at + 1]))
+  largest = plans[plans.size - 1]
+  if largest.stops.size >= largest.city.hosts.size {
+    lines.push("  No host is left for another stop.\n")
   }
 
-  for host in before.stops {
-    if not after.stops.has(host) { text += "    Close {host_name(before, host)}\n" }
-  }
-
-  text
+  lines
 }
 
-fn host_name(option: Plan, host: Size) -> Text {
-  printf.replace_control_chars(option.city.hosts[host].name)
+fn extra_stop(before: Plan, after: Plan) -> Text {
+  claim result
+    == "  Stop {after.stops.size} {gain(before.score(), after.score())}.\n"
+      + changes(before, after).join("")
+
+  "  Stop {after.stops.size} {gain(before.score(), after.score())}.\n"
+    + changes(before, after).join("")
+}
+
+// Returns a line for each host to open or close. There are none if the change would gain nothing.
+fn changes(before: Plan, after: Plan) -> List<Text> {
+  spec opened = after.stops.filter(host => not before.stops.has(host))
+  spec closed = before.stops.filter(host => not after.stops.has(host))
+  claim if rules.is_better(after.flow, before.flow) {
+    result.size == opened.size + closed.size
+      and (every at, host in opened { result[at] == change("Open", after, host) })
+      and (every at, host in closed { result[opened.size + at] == change("Close", before, host) })
+  } else {
+    result.is_empty()
+  }
+
+  if not after.beats(before) { return [] }
+  opening = after.stops.filter(host => not before.stops.has(host))
+  closing = before.stops.filter(host => not after.stops.has(host))
+  opening.map(host => change("Open", after, host))
+    + closing.map(host => change("Close", before, host))
+}
+
+fn change(verb: Str, option: Plan, host: Size) -> Text {
+  "    {verb} {printf.replace_control_chars(option.city.hosts[host].name)}\n"
 }
 
 // Newly served families travel too, so a better plan can have more miles in all.
 fn gain(before: Score, after: Score) -> Text {
+  spec more = after.served - before.served
+  claim (result == "gains nothing") == (after == before)
+  claim if more > 0 {
+    result.starts_with("serves " + decimal_with_commas(more) + " more famil")
+  }
+
+  claim if after.travel < before.travel {
+    result.ends_with("saves {miles(before.travel - after.travel)} miles of travel")
+  }
+
+  claim if after.travel > before.travel {
+    result.ends_with("adds {miles(after.travel - before.travel)} miles of travel")
+  }
+
   saved = before.travel - after.travel
   travel = if saved >= 0 {
     "saves {miles(saved)} miles of travel"

@@ -77,3 +77,24 @@ test "serving more families may add miles" {
   expect gain(Score { served: 4, travel: 100 }, Score { served: 5, travel: 105 })
     == "serves 1 more family, and adds 0.05 miles of travel"
 }
+
+test "the hosts that change are listed when only the number served does" {
+  city = Frozen.of(City {
+    neighborhoods: [home(0, 3), home(10, 4), home(20, 5)],
+    hosts: [host(0, 9), host(10, 9), host(20, 9)],
+    max_trip: 2,
+  })
+
+  expect extra_stop(Plan.new(city, [0]), Plan.new(city, [1, 2])) == """
+      Stop 2 serves 6 more families, and saves 0.00 miles of travel.
+        Open host 10 0
+        Open host 20 0
+        Close host 0 0
+
+    """
+}
+
+test "miles have two decimal places, and commas" (hundredths: u64) {
+  expect miles(hundredths)
+    == "{Int(hundredths / 100).with_commas()}.{hundredths / 10 % 10}{hundredths % 10}"
+}
