@@ -23,6 +23,10 @@ pub fn neighborhoods(text: Str) -> List<Neighborhood> {
 
 // A host's capacity is the smaller of its own and the van's load, and at least one has to be given.
 pub fn hosts(text: Str, van_load: Families?) -> List<Host> {
+  claim if succeeds and van_load is some(load) {
+    every host in result { host.capacity <= load }
+  }
+
   // Both columns are required even if they're blank, or a misspelled heading would unpin a stop.
   read_places(text, ["capacity", "pinned"], (row, name, at) => {
     Host { name, at, capacity: capacity(row, van_load), is_pinned: is_pinned(row) }

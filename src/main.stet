@@ -5,6 +5,7 @@ import system
 import ./city { City, Families }
 import ./geo { Miles }
 import ./input
+import ./plan { Plan }
 import ./report
 import ./search
 
@@ -38,6 +39,11 @@ fn read_sheet<T: Owned>(file: cli.File, parse: fn(Str) -> T fails input.Mistake)
 }
 
 fn read_city(options: Options) -> City {
+  claim if succeeds { result.max_trip == options.max_trip }
+  claim if succeeds and options.van_load is some(load) {
+    every host in result.hosts { host.capacity <= load }
+  }
+
   City {
     neighborhoods: read_sheet(options.neighborhoods, text => input.neighborhoods(text)),
     hosts: read_sheet(options.hosts, text => input.hosts(text, options.van_load)),
@@ -45,10 +51,24 @@ fn read_city(options: Options) -> City {
   }
 }
 
-fn plan_and_report(city: City, stops: StopCount, extra: ExtraCount) -> Text {
-  // The plan that's described is for this city, and has as many stops as were asked for.
-  claim before report.describe(shown) {
-    shown.city == Frozen.of(city) and shown.stops.size == stops
+// Returns the plan that was asked for, and then one for each extra stop, as far as the hosts go.
+fn choose_plans(city: City, stops: StopCount, extra: ExtraCount) -> List<Plan> {
+  claim succeeds == (city.pinned_count() <= stops <= city.hosts.size)
+  claim if succeeds {
+    result.size == 1 + min(extra, city.hosts.size - stops)
+      and report.are_successive(result)
+      and every added, found in result {
+        found.city == Frozen.of(city) and found.stops.size == stops + added
+      }
+  }
+
+  // Each is the plan that a search for just that many stops ends with.
+  claim if succeeds {
+    every added, found in result {
+      if search.plans_up_to(city, stops + added) returns asked {
+        identical(found, asked[asked.size - 1])
+      }
+    }
   }
 
   pinned = city.pinned_count()
@@ -62,18 +82,53 @@ fn plan_and_report(city: City, stops: StopCount, extra: ExtraCount) -> Text {
     }
   }
 
-  plans = search.plans_up_to(city, stops + min(extra, city.hosts.size - stops))
-  chosen = stops - pinned
-  text = report.describe(plans[chosen])
-  if extra == 0 { text } else { text + "\n" + report.gains(plans[chosen..]) }
+  most = stops + min(extra, city.hosts.size - stops)
+  plans = search.plans_up_to(city, most)
+  prove every count in stops..=most {
+    if search.plans_up_to(city, count) returns asked {
+      identical(plans[count - pinned], asked[count - pinned])
+    }
+  } by {
+    search.priced_is_as_asked(city, most, count, count - pinned)
+  }
+
+  copy plans[stops - pinned..]
+}
+
+fn whole_report(plans: [Plan], extra: ExtraCount) -> Text {
+  proved require plans.size > 0, report.are_successive(plans)
+  claim if extra == 0 { result == report.describe(plans[0]) }
+  claim if extra > 0 {
+    result == report.describe(plans[0]) + "\n" + report.gains(plans)
+  }
+
+  text = report.describe(plans[0])
+  if extra == 0 { text } else { text + "\n" + report.gains(plans) }
 }
 
 fn main() -> u8 {
+  // Apart from --help, a run that exits with 0 has printed its plans' report, and nothing else.
+  claim if result == 0 {
+    cli.read<Options> failed _ or any choose_plans(_, _, extra) returned plans {
+      io.printed() == whole_report(plans, extra).bytes
+    }
+  }
+
+  // The plans are for what the command line asks.
+  claim before choose_plans(city, stops, extra) {
+    any cli.read<Options>(_, _, _, _, _) returned options {
+      stops == options.stops
+        and extra == options.extra
+        and any read_city(given) returned found { identical(given, options) and found == city }
+    }
+  }
+
   options = cli.read<Options>("stops") catch e { return cli.report(e) }
-  text = plan_and_report(read_city(options), options.stops, options.extra) catch e {
+  plans = choose_plans(read_city(options), options.stops, options.extra) catch e {
     return io.report(2, "stops: {system.unquoted_line(e.message)}")
   }
 
+  text = whole_report(plans, options.extra)
   io.with_stdout(add => add(text)) catch e {
     return io.report(3, "stops: the output is incomplete: {e}")
   }
