@@ -11,7 +11,7 @@ import ./rules { are_at_hosts, is_allowed, is_better, served, travel }
 
 // Wrong prices can only make this false.
 pub fn is_shown_best(city: City, stops: [Size], assigned: Flow, prices: Prices) -> Bool {
-  proved require are_at_hosts(city, stops)
+  proved require are_at_hosts(city, stops), is_allowed(city, stops, assigned)
   claim if result { rules.is_best(city, stops, assigned) }
 
   if prices.tolls.size != stops.size { return false }

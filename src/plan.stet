@@ -144,3 +144,29 @@ pub fn free_hosts(city: City, stops: [Size]) -> List<Size> {
 
   free
 }
+
+// No family goes without while a stop within its reach has room. This follows from a plan's being
+// the best, and is what the report means when it says that the stops are full.
+pub proof fn no_room_goes_to_waste(chosen: Plan, neighborhood: Size, stop: Size) {
+  require neighborhood < chosen.city.neighborhoods.size and stop < chosen.stops.size
+  require chosen.flow.assignments.size < 1 << 48  // Otherwise the list couldn't hold one more.
+
+  spec host = chosen.city.hosts[chosen.stops[stop]]
+  spec trip = geo.trip(chosen.city.neighborhoods[neighborhood].at, host.at)
+  claim if chosen.flow.unserved[neighborhood] > 0 and trip <= chosen.city.max_trip {
+    rules.load(chosen.flow.assignments, stop) == host.capacity
+  }
+
+  left = chosen.flow.unserved[neighborhood]
+  if left > 0 and trip <= chosen.city.max_trip {
+    one_more = Flow {
+      assignments: chosen.flow.assignments + [Assignment { neighborhood, stop, families: 1, trip }],
+      unserved: chosen.flow.unserved.with_item_at(neighborhood, left - 1),
+    }
+
+    prove rules.is_better(one_more, chosen.flow)
+    prove rules.trips_are_within_limit(chosen.city, chosen.stops, one_more)
+    prove rules.counts_every_family(chosen.city, one_more)
+    prove not rules.is_allowed(chosen.city, chosen.stops, one_more)
+  }
+}
