@@ -1,5 +1,7 @@
 // These tests run the real main on a simulated machine.
 import server/scenarios { CommandResult, run_command, start_command, write_file }
+import ./geo { Point }
+import ./towns
 
 // Everything is on one street that runs north, where 0.01 degrees is 0.691 miles.
 const homes = """
@@ -92,6 +94,70 @@ test "there have to be enough hosts for the stops, and enough stops for the pins
     write_file("hosts", hosts.replace("50,", "50,yes"))
     expect run_command("homes hosts --stops 2 --max-trip 4")
       == refusal("--stops is 2, but 3 hosts are pinned")
+  })
+}
+
+fn coordinates(at: Point) -> Text {
+  "{(F64(at.latitude) / 1e6).to_fixed(6)},{(F64(at.longitude) / 1e6).to_fixed(6)}"
+}
+
+fn write_sheets(city: City) {
+  var home_sheet = "name,latitude,longitude,families\nEmpty,0,0,0\n"
+  for position, home in city.neighborhoods {
+    home_sheet.add("N{position},{coordinates(home.at)},{home.families}\n")
+  }
+
+  var host_sheet = "name,latitude,longitude,capacity,pinned\n"
+  for position, host in city.hosts {
+    host_sheet.add("H{position},{coordinates(host.at)},{host.capacity},{host.is_pinned}\n")
+  }
+
+  write_file("homes", home_sheet)
+  write_file("hosts", host_sheet)
+}
+
+// Returns the words on each line of the section that begins like this, below its first line.
+fn printed_rows(output: Str, start: Str) -> List<List<Text>> {
+  section = output.split_text("\n\n").first_where(part => part.starts_with(start)) else return []
+  section.lines()[1..].map(line => line.words().map(word => "{word}"))
+}
+
+fn printed_hosts(output: Str) -> List<Text> {
+  printed_rows(output, "Stops")[1..].map(row => row[0]).sorted()
+}
+
+// The number of stops, the served and unserved families, and the average and longest trips.
+fn printed_totals(output: Str) -> List<Text> {
+  figures = printed_rows(output, "Plan")[..4].map(row => row[2])
+  ["{printed_hosts(output).size}"] + figures
+}
+
+test "an extra stop's row and changes are what we get by asking for it" with scenarios {
+  var city = towns.random_city(u64(each(0..60)), max_homes: 8, max_hosts: 6, max_families: 9)
+  if each(false, true) { city.max_trip = 0 }  // Every plan then has the same total miles.
+  with_tool(() => {
+    write_sheets(city)
+    command = "homes hosts --max-trip {city.max_trip} --extra 1"
+    for stops in max(city.pinned_count(), 1)..city.hosts.size {
+      before = run_command("{command} --stops {stops}").stdout
+      after = run_command("{command} --stops {stops + 1}").stdout
+      gains = printed_rows(before, "Gain")
+      expect gains[1][..5] == printed_totals(before) and gains[2][..5] == printed_totals(after)
+
+      changes = printed_rows(before, "  Stop ").filter(row => row[0] != "No")
+      if (gains[1][1], gains[1][5]) == (gains[2][1], gains[2][5]) {
+        expect before.contains("gains nothing") and changes.is_empty()
+        continue
+      }
+
+      var open = printed_hosts(before)
+      for row in changes {
+        expect row[0] == if open.has(row[1]) { "Close" } else { "Open" }
+        if row[0] == "Open" { open.push(row[1]) } else { open.retain(name => name != row[1]) }
+      }
+
+      expect open.sorted() == printed_hosts(after)
+    }
   })
 }
 

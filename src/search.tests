@@ -33,6 +33,12 @@ test "a roomy host is chosen over a small one at the median" {
   expect plans_up_to(city, 1)[1].stops == [1]
 }
 
+test "of two equally good hosts, the earlier row gets the stop" {
+  side = each(-1, 1)
+  city = City { neighborhoods: [home(0, 5)], hosts: [host(side, 9), host(-side, 9)], max_trip: 3 }
+  expect plans_up_to(city, 1)[1].stops == [0]
+}
+
 test "a pinned stop stays where nobody can reach it" {
   city = City {
     neighborhoods: [home(0, 40)],

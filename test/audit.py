@@ -61,9 +61,11 @@ def audit(home_count, host_count, most_families, area, stops, limit, van_load):
         longest = max(longest, number(trip))
 
     room = {}
-    for host, load, *_ in report["Stops"][1:]:
+    for host, load, most, *_, is_pinned in report["Stops"][1:]:
         assert host not in room and number(load) == loads[host], host
-        room[host] = min(capacity[host], van_load) - loads[host]
+        assert number(most) == min(capacity[host], van_load), host
+        assert (is_pinned == "yes") == (host in pinned), host
+        room[host] = number(most) - loads[host]
     assert len(room) == stops and min(room.values()) >= 0
     assert {*pinned, *loads} <= set(room)
 

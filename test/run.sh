@@ -13,5 +13,10 @@ code=0
 [ "$code" = 2 ]
 grep -q 'missing.csv: no such file or folder' err
 
+code=0
+"$PROGRAM" homes.csv hosts.csv --stops 1 --max-trip 1 > /dev/full 2> err || code=$?
+[ "$code" = 3 ]
+grep -q 'the output is incomplete' err
+
 "$PROGRAM" --help > out
 grep -q -- '--max-trip MILES' out
