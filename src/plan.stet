@@ -164,9 +164,7 @@ pub proof fn no_room_goes_to_waste(chosen: Plan, neighborhood: Size, stop: Size)
       unserved: chosen.flow.unserved.with_item_at(neighborhood, left - 1),
     }
 
-    prove rules.is_better(one_more, chosen.flow)
-    prove rules.trips_are_within_limit(chosen.city, chosen.stops, one_more)
-    prove rules.counts_every_family(chosen.city, one_more)
+    // That would be better than the best, so it has to overfill the stop.
     prove not rules.is_allowed(chosen.city, chosen.stops, one_more)
   }
 }

@@ -27,8 +27,6 @@ fn drift(start: Plan) -> Draft {
 
   var draft = Draft { sites: plan.sites(start.city, start.stops), flow: start.flow }
   loop {
-    invariant leaves_pins(start, draft.sites)
-
     var has_moved = false
     for stop in 0..start.stops.size {
       invariant leaves_pins(start, draft.sites)
