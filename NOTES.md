@@ -17,9 +17,10 @@
 ## Other rules
 - A neighborhood's families may be split among stops. Each family goes to one.
 - A trip is rounded up to a hundredth of a mile, and may equal the limit. Coordinates are read to a millionth of a degree.
-- Averages, longest trips and total miles cover only the served families, and an average is rounded to the nearest hundredth. With nobody served, an average or a longest trip is shown as "-".
+- Averages, longest trips and total miles cover only the served families, and an average is rounded to the nearest hundredth, with a half going up. With nobody served, an average or a longest trip is shown as "-".
 - The same input always gives the same plan. Between equally good plans, the order of the rows decides.
 - Every stop that's asked for is placed, even if nobody would use it.
+- An extra stop's hosts to open and close are listed only if it serves more families or saves miles.
 - Asking for more stops than there are hosts, or fewer than are pinned, is refused. Extra stops are priced only as far as the hosts go.
 - Columns may be in any order and any case, and other columns and blank rows are ignored. A row is blank if it has only commas and spaces, and it may be above the header. Every other row needs one cell for each heading.
 - A column that's used can't be there twice. `capacity` and `pinned` have to be there even if they're blank, so that a misspelled heading can't drop a pin.

@@ -44,21 +44,37 @@ Starting from the pinned stops, it adds one stop at a time, at the host that hel
 That's a local search, so a better choice of hosts can exist. On four cores, 8 stops and 2 extra take about 0.2 s for 200 neighborhoods and 60 hosts, and 3 s for 900 and 150.
 
 ## What's proved, checked and tested
-**Proved** of every plan, for the hosts as they were read:
-- Stops are only at listed hosts, and no host has two.
-- Every pinned host has a stop.
-- The plan that's described has as many stops as were asked for, and each plan that the search returns has one more than the last.
-
-It's also proved that the weighted median of positions along a line makes the total distance to them shortest.
+The proofs start from the neighborhoods and hosts as they were read, and from each trip as it was measured. They cover runs that finish, and don't rule out a panic.
 
 **Checked on every plan as the program runs.** It's proved that no plan gets past the check if it breaks one of these, and the program would panic instead of printing it:
 - Every family is assigned to one stop or counted as unserved.
 - No stop exceeds its capacity.
 - Nobody is assigned a trip beyond the limit.
+- No assignment to the same stops serves more families, or as many with less travel. So nobody goes without while a stop in reach has room.
+
+**Proved of the plans:**
+- Stops are only at listed hosts, no host has two, and every pinned host has one.
+- The plan has as many stops as were asked for, and each extra plan has one more, as far as `--extra` and the hosts go. A number of stops is refused only if there are too few hosts or too many pins.
+- The trip limit is the one that was given, and no capacity is above the van load.
+- The plan that's priced for an extra stop is the one that asking for that many stops gives.
+- An extra stop never serves fewer families, or as many with more travel. That rests on the check above.
+
+**Proved of the search:**
+- Each time a stop is added, the plan is at least as good as the one that comes of moving stops to their medians, settling them and swapping.
+- A stop drifts only to a weighted median of its users, and the drifting ends only when no unpinned stop's move to its median would help. Listing a stop's users, and the flows and scores of the choices that are merely tried, are only tested.
+- Each unpinned stop in turn settles on the nearest host that has no other stop.
+- The weighted median of positions along a line makes the total distance to them shortest.
+
+**Proved of the report:**
+- A run that exits with 0, other than for `--help`, has printed the report of those plans and nothing else.
+- Its tables have a row for each stop, each assignment, each neighborhood with unserved families and each priced plan, with that row's own names and figures.
+- The served and the unserved add up to all the families. Averages are right to the nearest hundredth, and they and the longest trips cover just the served families.
+- The reason that's picked for unserved families fits the hosts and stops within their reach.
+- Each extra stop's remark gives the difference in families and miles from the plan before. If it gains anything, there's a line for each host to open or close, and for no other.
+
+These stop at the tables' cells and the remarks' lines. Laying those out, writing miles as decimals, and the titles, headings and wording are only tested.
 
 **Only tested:**
-- No assignment to the same stops is better. That's compared with trying every assignment, and with a general flow solver.
-- The choice of hosts, which is compared with trying every choice in small cities.
-- An extra stop never serves fewer families, and its plan is the one that asking for that many stops gives.
-- Moving stops to their users' medians, and settling them on the nearest hosts.
-- Measuring trips, reading the files, limiting capacities to the van load, and the report's wording and totals.
+- The flow solver's answer always passes the check. It's also compared with trying every assignment, and with a general flow solver.
+- The choice of hosts, which is compared with trying every choice in small cities, and how ties are broken.
+- Measuring trips, and reading the options and the files, including the pins and the hosts' own capacities.
