@@ -61,7 +61,7 @@ The proofs start from the neighborhoods and hosts as they were read, and from ea
 
 **Proved of the search:**
 - Each time a stop is added, the plan is at least as good as the one that comes of moving stops to their medians, settling them and swapping.
-- A stop drifts only to a weighted median of its users, and the drifting ends only when no unpinned stop's move to its median would help. Listing a stop's users, and the flows and scores of the choices that are merely tried, are only tested.
+- The step that moves a stop puts it at a weighted median of its users, and the moving ends only when no such step would help an unpinned stop. Listing a stop's users, and the flows and scores of the choices that are merely tried, are only tested.
 - Each unpinned stop in turn settles on the nearest host that has no other stop.
 - The weighted median of positions along a line makes the total distance to them shortest.
 

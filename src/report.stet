@@ -263,6 +263,9 @@ fn changes(before: Plan, after: Plan) -> List<Text> {
 }
 
 fn change(verb: Str, option: Plan, host: Size) -> Text {
+  require host < option.city.hosts.size
+  claim result.ends_with("{verb} {printf.replace_control_chars(option.city.hosts[host].name)}\n")
+
   "    {verb} {printf.replace_control_chars(option.city.hosts[host].name)}\n"
 }
 
