@@ -39,6 +39,48 @@ test "of two equally good hosts, the earlier row gets the stop" {
   expect plans_up_to(city, 1)[1].stops == [0]
 }
 
+test "the earlier row gets the stop though an equally good host is nearer the median" {
+  city = City {
+    neighborhoods: [home(0, 1), home(4, 1)],
+    hosts: [host(3, 9, north: 1), host(1, 9, north: 1)],
+    max_trip: 9,
+  }
+
+  expect score_at(city, [0]) == score_at(city, [1])
+  expect plans_up_to(city, 1)[1].stops == [0]
+}
+
+test "a host isn't closed when just adding a stop is as good" {
+  city = City {
+    neighborhoods: [home(5, 2, north: 4), home(5, 3), home(0, 2, north: 6)],
+    hosts: [host(3, 20, north: 4), host(5, 20, north: 4), host(6, 20, north: 1)],
+    max_trip: 20,
+  }
+
+  expect score_at(city, [0, 2]) == score_at(city, [1, 2])
+  expect plans_up_to(city, 2).map(found => "{found.stops}") == ["[]", "[1]", "[1, 2]"]
+}
+
+test "a host isn't closed for nothing along with a move that helps" {
+  city = City {
+    neighborhoods: [home(2, 2, 7), home(4, 2, 5), home(1, 2, 5), home(2, 1, 3), home(7, 1, 1)],
+    hosts: [
+      host(7, 3, 2),
+      host(7, 3, 7),
+      host(2, 20, 1),
+      host(5, 3, 4),
+      host(6, 20, 7),
+      host(5, 3, 5),
+      host(4, 20, 2),
+    ],
+    max_trip: 8,
+  }
+
+  plans = plans_up_to(city, 3)
+  expect score_at(city, [0, 2, 5]) == score_at(city, [2, 4, 5])
+  expect plans[2].stops == [6, 4] and plans[3].stops.sorted() == [2, 4, 5]
+}
+
 test "a pinned stop stays where nobody can reach it" {
   city = City {
     neighborhoods: [home(0, 40)],
