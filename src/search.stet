@@ -58,6 +58,17 @@ fn grow(start: Plan) -> Plan {
   // The plan is at least as good as what comes of moving the stops to their users' medians.
   claim not is_better(swap_hosts(relocate(add_best_host(start))).flow, result.flow)
 
+  // Stops move only if that beats just adding one, and no host is closed for nothing.
+  claim result.stops == add_best_host(start).stops
+    or is_better(result.flow, add_best_host(start).flow)
+  claim every closed in start.stops {
+    every stop, opened in result.stops {
+      if not result.stops.has(closed) and not start.stops.has(opened) {
+        is_better(result.flow, result.with_stop_moved(stop, closed).flow)
+      }
+    }
+  }
+
   added = add_best_host(start)
   settled = relocate(added)
   from_settled = swap_hosts(settled)
