@@ -13,12 +13,13 @@
 5. A pinned stop never moves.
 6. No family goes unserved, and no mile is traveled, that a better assignment to the same stops would avoid.
 7. The gain shown for an extra stop is what we get if we ask for that many stops, and an extra stop never serves fewer families.
+8. An extra stop moves the others only if that beats just adding it, and never closes a host that would do as well as one that it opens.
 
 ## Other rules
 - A neighborhood's families may be split among stops. Each family goes to one.
 - A trip is rounded up to a hundredth of a mile, and may equal the limit. Coordinates are read to a millionth of a degree.
 - Averages, longest trips and total miles cover only the served families, and an average is rounded to the nearest hundredth, with a half going up. With nobody served, an average or a longest trip is shown as "-".
-- The same input always gives the same plan. Between equally good plans, the order of the rows decides.
+- The same input always gives the same plan. If rule 8 leaves a tie, the plan that was found first is kept, and hosts are tried in the order of their rows.
 - Every stop that's asked for is placed, even if nobody would use it.
 - An extra stop's hosts to open and close are listed only if it serves more families or saves miles.
 - Asking for more stops than there are hosts, or fewer than are pinned, is refused. Extra stops are priced only as far as the hosts go.

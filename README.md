@@ -58,6 +58,7 @@ The proofs start from the neighborhoods and hosts as they were read, and from ea
 - The trip limit is the one that was given, and no capacity is above the van load.
 - The plan that's priced for an extra stop is the one that asking for that many stops gives.
 - An extra stop never serves fewer families, or as many with more travel. That rests on the check above.
+- An extra stop closes a host only if moving any one of the newly opened stops back to it would serve fewer families, or as many with more travel. That rests on the check too.
 
 **Proved of the search:**
 - Each time a stop is added, the plan is at least as good as the one that comes of moving stops to their medians, settling them and swapping.

@@ -121,7 +121,7 @@ pub fn Plan.with_stop_at(self, host: Size) -> Plan {
 pub fn Plan.with_stop_moved(self, stop: Size, host: Size) -> Plan {
   proved require stop < @stops.size and not @host(stop).is_pinned
   proved require host < @city.hosts.size and not @stops.has(host)
-  claim result.city == @city and result.stops.size == @stops.size
+  claim result.city == @city and result.stops == @stops.with_item_at(stop, host)
 
   Plan.new(@city, @stops_after_move(stop, host))
 }

@@ -1,6 +1,7 @@
 // Chooses hosts for each number of stops. It's a local search, so it may miss the very best choice.
 import parallel
 import ./city { City }
+import ./flow { Flow }
 import ./plan { Plan }
 import ./relocate { relocate }
 import ./rules { is_better }
@@ -61,27 +62,81 @@ fn grow(start: Plan) -> Plan {
   // Stops move only if that beats just adding one, and no host is closed for nothing.
   claim result.stops == add_best_host(start).stops
     or is_better(result.flow, add_best_host(start).flow)
-  claim every closed in start.stops {
-    every stop, opened in result.stops {
-      if not result.stops.has(closed) and not start.stops.has(opened) {
-        is_better(result.flow, result.with_stop_moved(stop, closed).flow)
-      }
+  claim closures_pay_off(start, result)
+
+  added = add_best_host(start)
+  var grown = rearrange(added)
+
+  // Each round makes the plan better or closes one host fewer, so this ends.
+  while undo_needless_move(start, grown) is some(undone) {
+    invariant grown.stops == added.stops or is_better(grown.flow, added.flow)
+
+    grown = swap_hosts(undone)
+  }
+
+  grown
+}
+
+// Putting a stop that `after` opens back at a host that it closes would be worse, however the
+// families were assigned.
+spec fn closures_pay_off(before: Plan, after: Plan) -> Bool {
+  every closed in before.stops {
+    every stop, opened in after.stops {
+      after.stops.has(closed) or before.stops.has(opened) or is_worse_moved(after, stop, closed)
+    }
+  }
+}
+
+spec fn is_worse_moved(chosen: Plan, stop: Size, host: Size) -> Bool {
+  every other: Flow {
+    if rules.is_allowed(chosen.city, chosen.stops.with_item_at(stop, host), other) {
+      is_better(chosen.flow, other)
+    }
+  }
+}
+
+// Swaps hosts, both from where the stops are and from where their medians lead.
+fn rearrange(start: Plan) -> Plan {
+  claim result.city == start.city and result.stops.size == start.stops.size
+  claim identical(result, start) or is_better(result.flow, start.flow)
+  claim not is_better(swap_hosts(relocate(start)).flow, result.flow)
+
+  settled = relocate(start)
+  from_start = swap_hosts(start)
+  if settled == start { return from_start }
+
+  // Settling can move stops and gain nothing, or even lose ground, so it has to win outright.
+  from_settled = swap_hosts(settled)
+  if from_settled.beats(from_start) { from_settled } else { from_start }
+}
+
+// Returns `after` with a stop that it opens put back at a host that it closes, if that's no worse.
+fn undo_needless_move(before: Plan, after: Plan) -> Plan? {
+  proved require after.city == before.city
+  claim if result is none { closures_pay_off(before, after) }
+  claim result is none or any host in before.stops { not after.stops.has(host) }
+  claim if result is some(undone) {
+    undone.city == after.city
+      and undone.stops.size == after.stops.size
+      and not is_better(after.flow, undone.flow)
+  }
+
+  for closed in before.stops {
+    if after.stops.has(closed) { continue }
+    for stop, opened in after.stops {
+      if before.stops.has(opened) { continue }
+      undone = after.with_stop_moved(stop, closed)
+      if not after.beats(undone) { return undone }
     }
   }
 
-  added = add_best_host(start)
-  settled = relocate(added)
-  from_settled = swap_hosts(settled)
-  if settled.stops == added.stops { return from_settled }
-
-  // Settling can lose ground, so the plan from before it has to compete too.
-  from_added = swap_hosts(added)
-  if from_added.beats(from_settled) { from_added } else { from_settled }
+  none
 }
 
 fn add_best_host(start: Plan) -> Plan {
   claim result.city == start.city and result.stops.size == start.stops.size + 1
   claim not is_better(start.flow, result.flow)
+  claim every host in start.stops { result.stops.has(host) }
 
   free = plan.free_hosts(start.city, start.stops)
   scores = parallel.map(free, host => plan.trial_score(start.city, start.stops + [host]))
@@ -94,7 +149,7 @@ fn add_best_host(start: Plan) -> Plan {
 // median can't see: the hosts' capacities, and the families that no stop reaches yet.
 fn swap_hosts(start: Plan) -> Plan {
   claim result.city == start.city and result.stops.size == start.stops.size
-  claim not is_better(start.flow, result.flow)
+  claim identical(result, start) or is_better(result.flow, start.flow)
 
   var current = start, stop: Size = 0, untried = start.stops.size
   while untried > 0 {
