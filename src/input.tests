@@ -112,6 +112,21 @@ test "other mistakes are reported with their lines" {
   expect home_error("\"" + home_header) == "line 1: a quote isn't closed"
 }
 
+test "a host that's pasted in again with an invisible character is a repeat" {
+  again = each("St Anne\u{200b}", "\u{feff}St Anne", "St\u{a0}Anne")
+  expect host_error(host_header + "St Anne,0,0,30,\n{again},0,0,30,")
+    == "line 3: \"{again}\" is already on line 2"
+}
+
+test "a name of only a direction mark is blank" {
+  expect host_error(host_header + "\u{200e},0,0,30,") == "line 2: the name is blank"
+}
+
+test "an invisible character can't hide a second column of pins" {
+  expect host_error("pinned\u{200b},{host_header}yes,A,0,0,1,")
+    == `line 1: there's more than one "pinned" column`
+}
+
 test "a damaged sheet is read or refused, without a panic" (position: u16, inserted: Text) {
   var text = host_header + "\"A, B\",42.3,-83.1,50,yes\nC,42.4,-83,7,\n"
   text.insert(Int(position) % text.size, inserted)
