@@ -127,6 +127,28 @@ test "an invisible character can't hide a second column of pins" {
     == `line 1: there's more than one "pinned" column`
 }
 
+// Returns the hosts without their names, or the line that's refused.
+fn reading(rows: [List<Text>]) -> Text {
+  found = hosts(rows.map(row => row.join(",")).join("\n"), 99) catch e { return "line {e.line}" }
+  "{found.map(host => (host.at, host.capacity, host.is_pinned))}"
+}
+
+test "a sheet is read the same with an invisible character anywhere in any cell" {
+  last = each("Hall,42.4,-83,,", "st anne,0,0,1,", ",0,0,1,", ",,,,")
+  var rows = (host_header + "St Anne,42.3,-83.1,50,yes\n" + last).lines()
+    .map(line => line.split(',').map(value => "{value}"))
+  expected = reading(rows)
+
+  edit value = rows[each(0..3)][each(0..5)]
+  value.insert(each(0..=value.size), each("\u{ad}", "\u{200b}", "\u{200f}", "\u{202c}", "\u{feff}"))
+  expect reading(rows) == expected
+}
+
+test "a name keeps the joiners that its script needs" {
+  name = "\u{62e}\u{627}\u{646}\u{647}\u{200c}\u{647}\u{627}"
+  expect hosts(host_header + "{name},0,0,1,", none)[0].name == name
+}
+
 test "a damaged sheet is read or refused, without a panic" (position: u16, inserted: Text) {
   var text = host_header + "\"A, B\",42.3,-83.1,50,yes\nC,42.4,-83,7,\n"
   text.insert(Int(position) % text.size, inserted)
