@@ -27,4 +27,5 @@
 - A column that's used can't be there twice. `capacity` and `pinned` have to be there even if they're blank, so that a misspelled heading can't drop a pin.
 - `pinned` is yes, y, true or 1, or else no, n, false, 0 or blank, in any case. Anything else is refused.
 - A file needs at least one row. Its names can't be blank or repeated, whatever their case.
+- Invisible characters, such as zero-width spaces and direction marks, count for nothing in a heading or a cell, and any run of spaces counts as one. So names that differ only in those are repeats.
 - Family counts, capacities and the van load are whole numbers from 0 to 4,294,967,295.

@@ -42,7 +42,7 @@ fn read_places<T: Owned>(
   // `csv.named_reader` would refuse blank rows and repeated headings, which are to be ignored.
   var reader = csv.reader(text, ',')
   if not next_filled_row(edit reader) { fail Mistake { line: 1, message: "the file is blank" } }
-  headings = reader.row.map(heading => unicode.name_key(heading))
+  headings = reader.row.map(heading => name_key(heading))
   header = Row { line: reader.line, headings, cells: headings }
   require_columns(header, ["name", "latitude", "longitude"])
   require_columns(header, other_columns)
@@ -54,9 +54,10 @@ fn read_places<T: Owned>(
       fail malformed(csv.ParseError { line: row.line, kind: :wrong_cell_count })
     }
 
-    name = cell(row, "name")
-    if name.is_blank() { fail mistake(row, "the name is blank") }
-    key = unicode.name_key(name)
+    // A name is kept as it's written, since some scripts need their invisible joiners.
+    name = cell_as_written(row, "name")
+    key = name_key(name)
+    if key.is_empty() { fail mistake(row, "the name is blank") }
     if lines_by_name.get(key) is some(line) {
       fail mistake(row, "\"{name}\" is already on line {line}")
     }
@@ -73,7 +74,7 @@ fn read_places<T: Owned>(
 // Moves to the next row that has anything in it. Returns false if there's none.
 fn next_filled_row(edit reader: csv.Reader) -> Bool {
   while (reader.next() catch e { fail malformed(e) }) {
-    if not reader.row.all(value => value.is_blank()) { return true }
+    if not reader.row.all(value => visible(value).is_empty()) { return true }
   }
 
   false
@@ -126,7 +127,18 @@ fn is_pinned(row: Row) -> Bool {
   }
 }
 
-fn cell(row: Row, column: Str) -> Str {
+// Pasted text often brings characters that can't be seen. This leaves them out, and puts one plain
+// space between words.
+fn visible(text: Str) -> Text {
+  seen = unicode.split_where(text, character => unicode.is_default_ignorable(character)).join("")
+  unicode.words(seen).join(" ")
+}
+
+fn name_key(name: Str) -> Text { unicode.name_key(visible(name)) }
+
+fn cell(row: Row, column: Str) -> Text { visible(cell_as_written(row, column)) }
+
+fn cell_as_written(row: Row, column: Str) -> Str {
   position = row.headings.find_where(heading => heading == column)
     else panic("the header was checked for this column")
   unicode.trim(row.cells[position])
