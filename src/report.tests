@@ -48,6 +48,15 @@ test "a name can't send control codes to the terminal" {
   expect not gains([Plan.new(Frozen.of(city), []), opened]).contains("\u{1b}")
 }
 
+test "a host is named the same way in the tables and in the line that opens it" {
+  (written, shown) = each(("Hall\u{200f}", "Hall"), ("A\u{61c} B", "A B"), ("A\nB", "A\u{fffd}B"))
+  var city = City { neighborhoods: [home(0, 1)], hosts: [host(0, 1)], max_trip: 2 }
+  city.hosts[0].name = written
+  opened = Plan.new(Frozen.of(city), [0])
+  expect describe(opened).ends_with("  {shown}\n")
+  expect changes(Plan.new(Frozen.of(city), []), opened) == ["    Open {shown}\n"]
+}
+
 test "each extra stop says what it gains, and which hosts change" {
   city = Frozen.of(City {
     neighborhoods: [home(0, 300), home(10, 100)],
