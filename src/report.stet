@@ -1,5 +1,4 @@
 // Words a plan for the staff.
-import printf
 import unicode
 import ./city { Neighborhood }
 import ./flow { Assignment, Score }
@@ -264,9 +263,10 @@ fn changes(before: Plan, after: Plan) -> List<Text> {
 
 fn change(verb: Str, option: Plan, host: Size) -> Text {
   require host < option.city.hosts.size
-  claim result.ends_with("{verb} {printf.replace_control_chars(option.city.hosts[host].name)}\n")
+  claim result.ends_with(unicode.format_table([["{verb} {option.city.hosts[host].name}"]], []))
 
-  "    {verb} {printf.replace_control_chars(option.city.hosts[host].name)}\n"
+  // As a table's cell, the name is made safe to print in the same way as everywhere else.
+  "    " + unicode.format_table([["{verb} {option.city.hosts[host].name}"]], [])
 }
 
 // Newly served families travel too, so a better plan can have more miles in all.
