@@ -109,9 +109,10 @@ fn whole_report(plans: [Plan], extra: ExtraCount) -> Text {
 fn main() -> u8 {
   // Apart from --help, a run that exits with 0 has printed its plans' report, and nothing else.
   claim if result == 0 {
-    cli.read<Options> failed _ or any choose_plans(_, _, extra) returned plans {
-      io.printed() == whole_report(plans, extra).bytes
-    }
+    (cli.read<Options> failed _ and cli.report returned 0)
+      or any choose_plans(_, _, extra) returned plans {
+        io.printed() == whole_report(plans, extra).bytes
+      }
   }
 
   // The plans are for what the command line asks.

@@ -161,6 +161,17 @@ test "an extra stop's row and changes are what we get by asking for it" with sce
   })
 }
 
+test "a blank capacity needs --van-load" with scenarios {
+  with_tool(() => {
+    command = "homes hosts --stops 1 --max-trip 4"
+    filled_in = run_command(command)
+    write_file("hosts", hosts.replace("50", ""))
+    expect run_command("{command} --van-load 50") == filled_in
+    expect run_command(command)
+      == refusal("hosts: line 2: the capacity is blank, so fill it in or give --van-load")
+  })
+}
+
 test "a bad file is named" with scenarios {
   with_tool(() => {
     expect run_command("homes lost --stops 1 --max-trip 4")

@@ -36,6 +36,7 @@ pub fn describe(chosen: Plan) -> Text {
 
 fn further_section(section: Table) -> Text {
   claim if not section.rows.is_empty() { result == "\n" + section.text() }
+  claim if section.rows.is_empty() { result.is_empty() }
 
   if section.rows.is_empty() { "" } else { "\n" + section.text() }
 }
@@ -285,6 +286,15 @@ fn gain(before: Score, after: Score) -> Text {
     result.ends_with("adds {miles(after.travel - before.travel)} miles of travel")
   }
 
+  // A figure that stays the same isn't said to change.
+  claim if more == 0 and after != before {
+    result.starts_with("saves ") or result.starts_with("adds ")
+  }
+
+  claim if more > 0 and after.travel == before.travel {
+    result.ends_with("saves {miles(0)} miles of travel")
+  }
+
   saved = before.travel - after.travel
   travel = if saved >= 0 {
     "saves {miles(saved)} miles of travel"
@@ -300,13 +310,17 @@ fn gain(before: Score, after: Score) -> Text {
 }
 
 fn average_trip(sent: [Assignment]) -> Text {
-  claim if flow.average_trip(sent) is some(average) { result == miles(average) }
+  claim if flow.average_trip(sent) is some(average) {
+    result == miles(average)
+  } else {
+    result == "-"
+  }
 
   miles(flow.average_trip(sent) else return "-")
 }
 
 fn longest_trip(sent: [Assignment]) -> Text {
-  claim if flow.longest_trip(sent) is some(longest) { result == "{longest}" }
+  claim if flow.longest_trip(sent) is some(longest) { result == "{longest}" } else { result == "-" }
 
   longest = flow.longest_trip(sent) else return "-"
   "{longest}"
