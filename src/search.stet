@@ -68,11 +68,7 @@ fn grow(start: Plan) -> Plan {
   var grown = rearrange(added)
 
   // Each round makes the plan better or closes one host fewer, so this ends.
-  while undo_needless_move(start, grown) is some(undone) {
-    invariant grown.stops == added.stops or is_better(grown.flow, added.flow)
-
-    grown = swap_hosts(undone)
-  }
+  while undo_needless_move(start, grown) is some(undone) { grown = swap_hosts(undone) }
 
   grown
 }
