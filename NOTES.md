@@ -4,6 +4,7 @@
 - **Who goes without when the loads run short?** The spec asks for a least-cost flow, so a plan serves as many families as it can, and then makes their total travel as short as it can. That leaves out the families who live farthest from a stop, and the same ones every week. Should a shortage be spread over the neighborhoods instead?
 - **Whose is a stop's capacity?** Here it's the host's own capacity or one van load, whichever is smaller. The van is taken to reload for each stop, so an extra stop brings an extra load.
 - **How is a trip measured?** There's no road map in the input, so it's one way along a street grid: miles north or south, plus miles east or west. That's the distance that a weighted median makes shortest. It overstates a trip along a diagonal avenue, and knows nothing of rivers or freeways.
+- **Does the choice of hosts have to be the very best?** The spec's method is a local search. With 20 random neighborhoods, 11 hosts and 2 to 6 stops, 5 plans in 750 served fewer families than the best hosts would, at worst 1,036 against 1,079. A miss also skews the gain that's shown for the stops on either side of it. Should every choice be tried when there are few enough hosts?
 
 ## Rules that must always hold
 1. Every family is assigned to one stop or counted as unserved.

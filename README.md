@@ -34,14 +34,14 @@ Both files are UTF-8 CSV with a header row, and coordinates are in decimal degre
 - **Neighborhoods** have `name`, `latitude`, `longitude` and `families`.
 - **Hosts** have `name`, `latitude`, `longitude`, `capacity` and `pinned`. A stop serves at most its host's capacity or one van load, whichever is smaller, and a blank capacity means one van load. A host with `yes` under `pinned` always gets a stop.
 
-It exits with 0 for a plan, even one that leaves families unserved, with 2 for a mistake in the options or the files, and with 3 if the output can't be written.
+It exits with 0 for a plan, even one that leaves families unserved, with 2 for a mistake in the options or the files, and with 3 if the output can't be written. A closed pipe, as after `| head`, ends it quietly with 141.
 
 ## How it plans
 A trip is measured along a street grid, as miles north or south plus miles east or west, and not along real roads.
 
 Starting from the pinned stops, it adds one stop at a time, at the host that helps most. Each time, it alternates between assigning families by least-cost flow and moving each unpinned stop to the weighted median of its users, and settles the stops on the nearest free hosts. It then swaps stops to other hosts while that helps, starting both from the settled hosts and from the earlier ones, and keeps the better plan.
 
-That's a local search, so a better choice of hosts can exist. On four cores, 8 stops and 2 extra take about 0.2 s for 200 neighborhoods and 60 hosts, and 3 s for 900 and 150.
+That's a local search, so a better choice of hosts can exist, even one that serves more families. On four cores, 8 stops and 2 extra take about 0.2 s for 200 neighborhoods and 60 hosts, and 3 s for 900 and 150. The time grows steeply with the stops, and 20 of them take about 35 s in that larger city.
 
 ## What's proved, checked and tested
 The proofs start from the neighborhoods and hosts as they were read, and from each trip as it was measured. They cover runs that finish, and don't rule out a panic.
@@ -54,7 +54,7 @@ The proofs start from the neighborhoods and hosts as they were read, and from ea
 
 **Proved of the plans:**
 - Stops are only at listed hosts, no host has two, and every pinned host has one.
-- The plan has as many stops as were asked for, and each extra plan has one more, as far as `--extra` and the hosts go. A number of stops is refused only if there are too few hosts or too many pins.
+- The plan has as many stops as were asked for, and each extra plan has one more, as far as `--extra` and the hosts go. A number of stops from 1 up is refused only if there are too few hosts or too many pins.
 - The trip limit is the one that was given, and no capacity is above the van load.
 - The plan that's priced for an extra stop is the one that asking for that many stops gives.
 - An extra stop never serves fewer families, or as many with more travel. That rests on the check above.
@@ -77,5 +77,5 @@ These stop at the tables' cells and the remarks' lines. Laying those out, writin
 
 **Only tested:**
 - The flow solver's answer always passes the check. It's also compared with trying every assignment, and with a general flow solver.
-- The choice of hosts, which is compared with trying every choice in small cities, and how ties are broken.
+- The choice of hosts, which is compared with trying every choice in small cities, and how other ties are broken.
 - Measuring trips, and reading the options and the files, including the pins and the hosts' own capacities.
