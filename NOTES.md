@@ -1,10 +1,7 @@
 # Notes
 
 ## Open questions
-- **Who goes without when the loads run short?** The spec asks for a least-cost flow, so a plan serves as many families as it can, and then makes their total travel as short as it can. That leaves out the families who live farthest from a stop, and the same ones every week. Should a shortage be spread over the neighborhoods instead?
-- **Whose is a stop's capacity?** Here it's the host's own capacity or one van load, whichever is smaller. The van is taken to reload for each stop, so an extra stop brings an extra load.
-- **How is a trip measured?** There's no road map in the input, so it's one way along a street grid: miles north or south, plus miles east or west. That's the distance that a weighted median makes shortest. It overstates a trip along a diagonal avenue, and knows nothing of rivers or freeways.
-- **Does the choice of hosts have to be the very best?** The spec's method is a local search. With 20 random neighborhoods, 11 hosts and 2 to 6 stops, 5 plans in 750 served fewer families than the best hosts would, at worst 1,036 against 1,079. A miss also skews the gain that's shown for the stops on either side of it. Should every choice be tried when there are few enough hosts?
+None.
 
 ## Rules that must always hold
 1. Every family is assigned to one stop or counted as unserved.
@@ -13,14 +10,20 @@
 4. Stops end up only at listed hosts, one to a host, and there are as many as we asked for.
 5. A pinned stop never moves.
 6. No family goes unserved, and no mile is traveled, that a better assignment to the same stops would avoid.
-7. The gain shown for an extra stop is what we get if we ask for that many stops, and an extra stop never serves fewer families.
+7. The gain shown for an extra stop is what we get if we ask for that many stops, and an extra stop never serves fewer families, or as many with more travel.
 8. An extra stop moves the others only if that beats just adding it, and never closes a host that would do as well as one that it opens.
+9. If there are 20,000 ways or fewer to choose a plan's unpinned stops from the unpinned hosts, no other choice serves more families, or as many with less travel. Each plan is counted by itself, and rules 7 and 8 hold on both sides of that limit and across it.
 
 ## Other rules
+- A stop's capacity is the smaller of its host's and one van load, and each stop brings its own load.
+- Trips are measured one way along a street grid.
+- When loads run short, a plan serves as many families as it can, and then makes their travel least.
 - A neighborhood's families may be split among stops. Each family goes to one.
 - A trip is rounded up to a hundredth of a mile, and may equal the limit. Coordinates are read to a millionth of a degree.
 - Averages, longest trips and total miles cover only the served families, and an average is rounded to the nearest hundredth, with a half going up. With nobody served, an average or a longest trip is shown as "-".
-- The same input always gives the same plan. If rule 8 leaves a tie, the plan that was found first is kept, and hosts are tried in the order of their rows.
+- Where rule 9 leaves equally good choices, the plan is one that closes the fewest hosts of the plan with one stop fewer.
+- The same input always gives the same plan. If a tie is still left, the plan that was found first is kept. The search by medians and swaps goes first, and hosts are tried in the order of their rows.
+- Stops are listed in the order of their hosts' rows: in the table of stops, among one neighborhood's assignments, and among an extra stop's Open lines and its Close lines. Open lines come first.
 - Every stop that's asked for is placed, even if nobody would use it.
 - An extra stop's hosts to open and close are listed only if it serves more families or saves miles.
 - Asking for more stops than there are hosts, or fewer than are pinned, is refused. Extra stops are priced only as far as the hosts go.
