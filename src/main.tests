@@ -57,8 +57,8 @@ test "the whole report for one stop" with scenarios {
             3      60         0     0.00     0.00         0.00
 
         Stop 2 serves 15 more families, and saves 72.70 miles of travel.
-          Open School
           Open Church
+          Open School
           Close Library
         Stop 3 saves 27.70 miles of travel.
           Open Library

@@ -108,6 +108,13 @@ pub fn Plan.beats(self, other: Plan) -> Bool {
 
 pub fn Plan.host(self, stop: Size) -> read Host { @city.hosts[@stops[stop]] }
 
+pub fn Plan.stop_at(self, host: Size) -> Size {
+  proved require @stops.has(host)
+  claim result < @stops.size and @stops[result] == host
+
+  @stops.find(host) else panic("the host has a stop")
+}
+
 pub fn Plan.with_stop_at(self, host: Size) -> Plan {
   proved require host < @city.hosts.size and not @stops.has(host)
   claim result.city == @city and result.stops == @stops + [host]

@@ -1,4 +1,5 @@
-// Words a plan for the staff.
+// Words a plan for the staff. They compare reports from week to week, so stops are listed in the
+// order of their hosts' rows, whatever order the search left them in.
 import unicode
 import ./city { Neighborhood }
 import ./flow { Assignment, Score }
@@ -68,13 +69,17 @@ fn summary(chosen: Plan) -> Table {
 
 fn stops(chosen: Plan) -> Table {
   claim result.rows.size == chosen.stops.size
-  claim every stop, row in result.rows { row == stop_row(chosen, stop) }
+  claim every position, host in chosen.stops.sorted() {
+    every stop in 0..chosen.stops.size {
+      if chosen.stops[stop] == host { result.rows[position] == stop_row(chosen, stop) }
+    }
+  }
 
   Table {
     title: "Stops",
     header: ["Host", "Families", "Capacity", "Average", "Longest", "Pinned"],
     alignments: [:left, :right, :right, :right, :right],
-    rows: List.filled_by(chosen.stops.size, stop => stop_row(chosen, stop)),
+    rows: chosen.stops.sorted().map(host => stop_row(chosen, chosen.stop_at(host))),
   }
 }
 
@@ -101,8 +106,9 @@ fn stop_row(chosen: Plan, stop: Size) -> List<Text> {
 }
 
 fn assignments(chosen: Plan) -> Table {
-  claim result.rows.size == chosen.flow.assignments.size
-  claim every position, sent in chosen.flow.assignments {
+  spec listed = by_rows(chosen)
+  claim result.rows.size == listed.size
+  claim every position, sent in listed {
     home = chosen.city.neighborhoods[sent.neighborhood]
     host = chosen.city.hosts[chosen.stops[sent.stop]]
     result.rows[position]
@@ -113,13 +119,25 @@ fn assignments(chosen: Plan) -> Table {
     title: "Assignments",
     header: ["Neighborhood", "Families", "Trip", "Stop"],
     alignments: [:left, :right, :right],
-    rows: chosen.flow.assignments.map(sent => [
+    rows: by_rows(chosen).map(sent => [
       chosen.city.neighborhoods[sent.neighborhood].name,
       sent.families.with_commas(),
       "{sent.trip}",
       chosen.host(sent.stop).name,
     ]),
   }
+}
+
+// Returns the assignments in the order of the neighborhoods' rows, and then of the hosts'.
+fn by_rows(chosen: Plan) -> List<Assignment> {
+  claim is_permutation(result, chosen.flow.assignments)
+  claim every next in 1..result.size {
+    (a, b) = (result[next - 1], result[next])
+    a.neighborhood < b.neighborhood
+      or (a.neighborhood == b.neighborhood and chosen.stops[a.stop] <= chosen.stops[b.stop])
+  }
+
+  chosen.flow.assignments.sorted_by(sent => (sent.neighborhood, chosen.stops[sent.stop]))
 }
 
 fn unserved(chosen: Plan) -> Table {
@@ -245,8 +263,8 @@ fn extra_stop(before: Plan, after: Plan) -> Text {
 
 // Returns a line for each host to open or close. There are none if the change would gain nothing.
 fn changes(before: Plan, after: Plan) -> List<Text> {
-  spec opened = after.stops.filter(host => not before.stops.has(host))
-  spec closed = before.stops.filter(host => not after.stops.has(host))
+  spec opened = after.stops.sorted().filter(host => not before.stops.has(host))
+  spec closed = before.stops.sorted().filter(host => not after.stops.has(host))
   claim if rules.is_better(after.flow, before.flow) {
     result.size == opened.size + closed.size
       and (every at, host in opened { result[at] == change("Open", after, host) })
@@ -256,8 +274,8 @@ fn changes(before: Plan, after: Plan) -> List<Text> {
   }
 
   if not after.beats(before) { return [] }
-  opening = after.stops.filter(host => not before.stops.has(host))
-  closing = before.stops.filter(host => not after.stops.has(host))
+  opening = after.stops.sorted().filter(host => not before.stops.has(host))
+  closing = before.stops.sorted().filter(host => not after.stops.has(host))
   opening.map(host => change("Open", after, host))
     + closing.map(host => change("Close", before, host))
 }

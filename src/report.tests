@@ -36,6 +36,27 @@ test "a plan lists its stops, its assignments, and why each family is unserved" 
     """
 }
 
+test "stops are listed in the order of the hosts' rows, whatever order they were found in" {
+  city = Frozen.of(City {
+    neighborhoods: [home(9, 25), home(0, 4)],
+    hosts: [host(3, 10), host(1, 10), host(2, 10), host(30, 10), host(20, 10)],
+    max_trip: 9,
+  })
+
+  found = each([0, 1, 2], [0, 2, 1], [1, 0, 2], [1, 2, 0], [2, 0, 1], [2, 1, 0])
+  after = Plan.new(city, found.map(position => Size(position)))
+  expect stops(after).rows.map(row => row[0]) == ["host 3 0", "host 1 0", "host 2 0"]
+  expect assignments(after).rows == [
+    ["home 9 0", "10", "6.00", "host 3 0"],
+    ["home 9 0", "5", "8.00", "host 1 0"],
+    ["home 9 0", "10", "7.00", "host 2 0"],
+    ["home 0 0", "4", "1.00", "host 1 0"],
+  ]
+
+  expect changes(Plan.new(city, [4, 3]), after).map(line => "{line.trim()}")
+    == ["Open host 3 0", "Open host 1 0", "Open host 2 0", "Close host 30 0", "Close host 20 0"]
+}
+
 test "there's no average or longest trip if nobody is served" {
   expect average_trip([]) == "-" and longest_trip([]) == "-"
 }
