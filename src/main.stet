@@ -7,6 +7,7 @@ import ./geo { Miles }
 import ./input
 import ./plan { Plan }
 import ./report
+import ./rules
 import ./search
 
 type StopCount = Int where it >= 1, "has to be at least 1"
@@ -60,6 +61,15 @@ fn choose_plans(city: City, stops: StopCount, extra: ExtraCount) -> List<Plan> {
       and every added, found in result {
         found.city == Frozen.of(city) and found.stops.size == stops + added
       }
+  }
+
+  // Each has the best hosts, if there are few enough ways to choose them.
+  claim if succeeds {
+    every added, found in result {
+      if rules.has_few_choices(city, stops + added) {
+        rules.is_best_of_all(city, stops + added, found.flow)
+      }
+    }
   }
 
   // Each is the plan that a search for just that many stops ends with.

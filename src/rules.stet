@@ -58,6 +58,35 @@ pub spec fn is_best(city: City, stops: [Size], assigned: Flow) -> Bool {
   }
 }
 
+// These could be the hosts of a plan with `count` stops.
+pub spec fn is_choice(city: City, stops: [Size], count: Int) -> Bool {
+  are_at_hosts(city, stops) and keeps_pins(city, stops) and stops.size == count
+}
+
+// The number of ways to choose `count` things out of `total`, in any order, by Pascal's rule.
+pub spec fn ways(total: Int, count: Int) -> Int {
+  claim result >= 0
+
+  if count == 0 { return 1 }
+  if total <= 0 { return 0 }
+  ways(total - 1, count - 1) + ways(total - 1, count)
+}
+
+pub spec fn has_few_choices(city: City, count: Int) -> Bool {
+  ways(city.hosts.size - city.pinned_count(), count - city.pinned_count()) <= 20_000
+}
+
+// No choice of `count` hosts is better, however the families are assigned to them.
+pub spec fn is_best_of_all(city: City, count: Int, assigned: Flow) -> Bool {
+  every stops: List<Size> {
+    every other: Flow {
+      if is_choice(city, stops, count) and is_allowed(city, stops, other) {
+        not is_better(other, assigned)
+      }
+    }
+  }
+}
+
 pub spec fn sent_from(assignments: [Assignment], neighborhood: Int) -> Int {
   assignments.sum(sent => if sent.neighborhood == neighborhood { sent.families } else { 0 })
 }

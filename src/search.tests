@@ -133,10 +133,17 @@ fn best_of_every_choice(city: City, count: Size) -> Score {
   best
 }
 
-// A local search can't promise this of every city, but a change that loses one of these is worse.
 test "in 300 small cities, the search matches the best of every choice of hosts" {
   city = random_city(u64(each(0..300)), max_homes: 12, max_hosts: 9, max_families: 30)
   for found in plans_up_to(city, city.hosts.size) {
+    expect found.score() == best_of_every_choice(city, found.stops.size)
+  }
+}
+
+test "with 30 neighborhoods and 12 hosts, no other choice of up to 4 is better" {
+  var city = towns.tight_city(u64(each(0..30)), home_count: 30, host_count: 12)
+  city.hosts[5].is_pinned = each(false, true)
+  for found in plans_up_to(city, 4) {
     expect found.score() == best_of_every_choice(city, found.stops.size)
   }
 }

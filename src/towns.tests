@@ -17,6 +17,16 @@ pub fn host(east: Int, capacity: Families, north: Int = 0, is_pinned: Bool = fal
   Host { name: "host {east} {north}", at: point(east, north), capacity, is_pinned }
 }
 
+// Loads and trips are short and no host is pinned, which often traps a local search.
+pub fn tight_city(seed: u64, home_count: Size, host_count: Size) -> City {
+  var rng = random.new(seed)
+  City {
+    neighborhoods: List.filled_by(home_count, _ => home(rng.below(12), rng.below(60), rng.below(12))),
+    hosts: List.filled_by(host_count, _ => host(rng.below(12), 100 + rng.below(200), rng.below(12))),
+    max_trip: 5,
+  }
+}
+
 // Places are on a small grid, so ties are common, as are empty neighborhoods and full stops.
 pub fn random_city(seed: u64, max_homes: Size, max_hosts: Size, max_families: Size) -> City {
   var rng = random.new(seed)
