@@ -66,6 +66,7 @@ pub spec fn is_choice(city: City, stops: [Size], count: Int) -> Bool {
 // The number of ways to choose `count` things out of `total`, in any order, by Pascal's rule.
 pub spec fn ways(total: Int, count: Int) -> Int {
   claim result >= 0
+  claim if 0 <= total < count { result == 0 }
 
   if count == 0 { return 1 }
   if total <= 0 { return 0 }

@@ -21,8 +21,14 @@ pub fn host(east: Int, capacity: Families, north: Int = 0, is_pinned: Bool = fal
 pub fn tight_city(seed: u64, home_count: Size, host_count: Size) -> City {
   var rng = random.new(seed)
   City {
-    neighborhoods: List.filled_by(home_count, _ => home(rng.below(12), rng.below(60), rng.below(12))),
-    hosts: List.filled_by(host_count, _ => host(rng.below(12), 100 + rng.below(200), rng.below(12))),
+    neighborhoods: List.filled_by(
+      home_count,
+      _ => home(rng.below(12), rng.below(60), rng.below(12)),
+    ),
+    hosts: List.filled_by(
+      host_count,
+      _ => host(rng.below(12), 100 + rng.below(200), rng.below(12)),
+    ),
     max_trip: 5,
   }
 }

@@ -1,0 +1,25 @@
+fn first(count: Size) -> List<Size> { List.filled_by(count, host => Size(host)) }
+
+test "each choice is listed once, with the earlier hosts first" {
+  expect list([2, 4, 5, 9], 2, limit: 6) == [[2, 4], [2, 5], [4, 5], [2, 9], [4, 9], [5, 9]]
+  expect list([2, 4, 5, 9], 2, limit: 5) is none
+  expect list([2, 4], 0, limit: 1) == [[]] and list([2, 4], 2, limit: 1) == [[2, 4]]
+}
+
+fn count_choices(hosts: Size, count: Size) -> Int? { list(first(hosts), count, 20_000)?.size }
+
+test count_choices {
+  16, 8     => 12_870
+  17, 7     => 19_448
+  17, 8     => none
+  17, 10    => 19_448
+  27, 4     => 17_550
+  27, 23    => 17_550
+  28, 4     => none
+  200, 2    => 19_900
+  201, 2    => none
+  150, 75   => none
+  150, 149  => 150
+  20_000, 1 => 20_000
+  20_001, 1 => none
+}
