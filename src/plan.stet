@@ -139,10 +139,25 @@ pub fn Plan.stops_after_move(self, stop: Size, host: Size) -> List<Size> {
   stops
 }
 
+pub fn pinned_hosts(city: City) -> List<Size> {
+  claim rules.are_at_hosts(city, result)
+    and rules.keeps_pins(city, result)
+    and result.size == city.pinned_count()
+  claim every host in result { city.hosts[host].is_pinned }
+
+  var pinned = List<Size>()
+  for position, host in city.hosts {
+    if host.is_pinned { pinned.push(position) }
+  }
+
+  pinned
+}
+
 // Returns the hosts that have no stop.
 pub fn free_hosts(city: City, stops: [Size]) -> List<Size> {
   claim every host in result { host < city.hosts.size and not stops.has(host) }
   claim every host in 0..city.hosts.size { stops.has(host) or result.has(host) }
+  claim rules.are_at_hosts(city, result)
 
   var free = List<Size>()
   for host in 0..city.hosts.size {

@@ -11,6 +11,10 @@ pub spec fn are_at_hosts(city: City, stops: [Size]) -> Bool {
     })
 }
 
+pub spec fn are_same_hosts(a: [Size], b: [Size]) -> Bool {
+  (every host in a { b.has(host) }) and every host in b { a.has(host) }
+}
+
 // Every pinned host has a stop.
 pub spec fn keeps_pins(city: City, stops: [Size]) -> Bool {
   every host in 0..city.hosts.size {
@@ -133,4 +137,36 @@ proof fn served_by_neighborhood(assignments: [Assignment], count: Int) {
       home => sent_from(rest, home),
     )
   }
+}
+
+// Whatever can be done with some stops can be done with the same ones in another order.
+pub proof fn order_is_ignored(city: City, stops: [Size], reordered: [Size], assigned: Flow) {
+  require are_at_hosts(city, stops), are_at_hosts(city, reordered), are_same_hosts(stops, reordered)
+  require reordered.size <= 1 << 48, is_allowed(city, stops, assigned)
+  claim any other: Flow {
+    is_allowed(city, reordered, other)
+      and served(other.assignments) == served(assigned.assignments)
+      and travel(other.assignments) == travel(assigned.assignments)
+  }
+
+  places = stops.map(host => Size(reordered.find(host) else 0))
+  prove every stop, host in stops {
+    places[stop] < reordered.size and reordered[places[stop]] == host
+  }
+
+  renumbered = Flow {
+    ..assigned,
+    assignments: assigned.assignments.map(sent => Assignment { ..sent, stop: places[sent.stop] }),
+  }
+
+  prove every stop in 0..stops.size {
+    load(renumbered.assignments, places[stop]) == load(assigned.assignments, stop)
+  }
+
+  prove trips_are_within_limit(city, reordered, renumbered)
+  prove counts_every_family(city, renumbered)
+  prove loads_fit(city, reordered, renumbered)
+  prove is_allowed(city, reordered, renumbered)
+  prove served(renumbered.assignments) == served(assigned.assignments)
+  prove travel(renumbered.assignments) == travel(assigned.assignments)
 }

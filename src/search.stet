@@ -1,6 +1,8 @@
-// Chooses hosts for each number of stops. It's a local search, so it may miss the very best choice.
+// Chooses hosts for each number of stops. It starts with a local search, which may miss the very
+// best choice, and then considers every choice if there are few enough.
 import parallel
 import ./city { City }
+import ./exhaustive
 import ./flow { Flow }
 import ./plan { Plan }
 import ./relocate { relocate }
@@ -18,9 +20,29 @@ pub fn plans_up_to(city: City, most: Size) -> List<Plan> {
   claim identical(result[0], only_pinned(city))
   claim every next in 1..result.size { identical(result[next], grow(result[next - 1])) }
   claim every next in 1..result.size { not is_better(result[next - 1].flow, result[next].flow) }
+  claim every found in result {
+    if rules.has_few_choices(city, found.stops.size) {
+      rules.is_best_of_all(city, found.stops.size, found.flow)
+    }
+  }
 
   var plans: List<Plan> = [only_pinned(city)]
-  for last in 0..most - city.pinned_count() { plans.push(grow(plans[last])) }
+  proof exhaustive.pins_alone_are_best(plans[0])
+  for last in 0..most - city.pinned_count() {
+    invariant plans.size == last + 1
+    invariant every added, found in plans {
+      found.city == Frozen.of(city) and found.stops.size == city.pinned_count() + added
+    }
+
+    invariant every found in plans {
+      if rules.has_few_choices(city, found.stops.size) {
+        rules.is_best_of_all(city, found.stops.size, found.flow)
+      }
+    }
+
+    plans.push(grow(plans[last]))
+  }
+
   plans
 }
 
@@ -36,20 +58,7 @@ pub proof fn priced_is_as_asked(city: City, most: Size, other_most: Size, added:
   if added > 0 { priced_is_as_asked(city, most, other_most, added - 1) }
 }
 
-fn only_pinned(city: City) -> Plan { Plan.new(Frozen.of(city), pinned_hosts(city)) }
-
-fn pinned_hosts(city: City) -> List<Size> {
-  claim rules.are_at_hosts(city, result)
-    and rules.keeps_pins(city, result)
-    and result.size == city.pinned_count()
-
-  var pinned = List<Size>()
-  for position, host in city.hosts {
-    if host.is_pinned { pinned.push(position) }
-  }
-
-  pinned
-}
+fn only_pinned(city: City) -> Plan { Plan.new(Frozen.of(city), plan.pinned_hosts(city)) }
 
 // Adds one stop, and lets the others move to make the most of it.
 fn grow(start: Plan) -> Plan {
@@ -60,6 +69,30 @@ fn grow(start: Plan) -> Plan {
   claim not is_better(swap_hosts(relocate(add_best_host(start))).flow, result.flow)
 
   // Stops move only if that beats just adding one, and no host is closed for nothing.
+  claim result.stops == add_best_host(start).stops
+    or is_better(result.flow, add_best_host(start).flow)
+  claim closures_pay_off(start, result)
+
+  // With few choices, this is the best, and no choice that's as good closes fewer hosts.
+  claim if rules.has_few_choices(start.city, result.stops.size) {
+    rules.is_best_of_all(start.city, result.stops.size, result.flow)
+      and exhaustive.is_unrivaled(result, start.stops)
+  }
+
+  found = grow_locally(start)
+  grown = exhaustive.improve(found, start.stops)
+  prove exhaustive.kept(start.stops, grown.stops) <= start.stops.size
+  prove exhaustive.kept(start.stops, add_best_host(start).stops) == start.stops.size
+  prove not is_better(add_best_host(start).flow, found.flow)
+  proof closing_fewest_pays_off(start, grown)
+  grown
+}
+
+// Adds one stop by medians and swaps.
+fn grow_locally(start: Plan) -> Plan {
+  claim result.city == start.city and result.stops.size == start.stops.size + 1
+  claim not is_better(start.flow, result.flow)
+  claim not is_better(swap_hosts(relocate(add_best_host(start))).flow, result.flow)
   claim result.stops == add_best_host(start).stops
     or is_better(result.flow, add_best_host(start).flow)
   claim closures_pay_off(start, result)
@@ -87,6 +120,26 @@ spec fn is_worse_moved(chosen: Plan, stop: Size, host: Size) -> Bool {
   every other: Flow {
     if rules.is_allowed(chosen.city, chosen.stops.with_item_at(stop, host), other) {
       is_better(chosen.flow, other)
+    }
+  }
+}
+
+proof fn closing_fewest_pays_off(before: Plan, after: Plan) {
+  require after.city == before.city
+  claim if exhaustive.is_unrivaled(after, before.stops) { closures_pay_off(before, after) }
+
+  if exhaustive.is_unrivaled(after, before.stops) {
+    prove every at, closed in before.stops {
+      every stop, opened in after.stops {
+        if not after.stops.has(closed) and not before.stops.has(opened) {
+          is_worse_moved(after, stop, closed)
+        }
+      }
+    } by {
+      moved = after.stops.with_item_at(stop, closed)
+      prove rules.is_choice(after.city, moved, after.stops.size)
+      count_differs_at(before.stops, at, host => moved.has(host), host => after.stops.has(host))
+      prove exhaustive.has_no_rival_at(moved, after, before.stops)
     }
   }
 }

@@ -5,6 +5,18 @@ fn score_at(city: City, stops: [Size]) -> Score {
   flow.score(flow.assign(city, plan.sites(city, stops)).assignments)
 }
 
+// The plans as they would be if there were too many choices to consider them all.
+fn local_plans_up_to(city: City, most: Size) -> List<Plan> {
+  var plans: List<Plan> = [only_pinned(city)]
+  for last in 0..most - city.pinned_count() { plans.push(grow_locally(plans[last])) }
+  plans
+}
+
+// Every small city has few choices, which would hide a mistake in the local search, so try both.
+fn either_plans_up_to(city: City, most: Size) -> List<Plan> {
+  if each(false, true) { local_plans_up_to(city, most) } else { plans_up_to(city, most) }
+}
+
 test "the first stop moves aside for the second" {
   city = City {
     neighborhoods: [home(0, 9), home(5, 2), home(10, 9)],
@@ -12,7 +24,7 @@ test "the first stop moves aside for the second" {
     max_trip: 30,
   }
 
-  expect plans_up_to(city, 3).map(found => "{found.stops.sorted()}")
+  expect either_plans_up_to(city, 3).map(found => "{found.stops.sorted()}")
     == ["[]", "[1]", "[0, 2]", "[0, 1, 2]"]
 }
 
@@ -23,20 +35,20 @@ test "moving to the medians finds a pair of hosts that no single swap leads to" 
     max_trip: 13,
   }
 
-  plans = plans_up_to(city, 2)
+  plans = either_plans_up_to(city, 2)
   expect plans[2].stops == [0, 3] and plans[2].score() == best_of_every_choice(city, 2)
   expect plans[2].beats(swap_hosts(add_best_host(plans[1])))
 }
 
 test "a roomy host is chosen over a small one at the median" {
   city = City { neighborhoods: [home(0, 40)], hosts: [host(0, 10), host(2, 40)], max_trip: 3 }
-  expect plans_up_to(city, 1)[1].stops == [1]
+  expect either_plans_up_to(city, 1)[1].stops == [1]
 }
 
 test "of two equally good hosts, the earlier row gets the stop" {
   side = each(-1, 1)
   city = City { neighborhoods: [home(0, 5)], hosts: [host(side, 9), host(-side, 9)], max_trip: 3 }
-  expect plans_up_to(city, 1)[1].stops == [0]
+  expect either_plans_up_to(city, 1)[1].stops == [0]
 }
 
 test "the earlier row gets the stop though an equally good host is nearer the median" {
@@ -47,7 +59,7 @@ test "the earlier row gets the stop though an equally good host is nearer the me
   }
 
   expect score_at(city, [0]) == score_at(city, [1])
-  expect plans_up_to(city, 1)[1].stops == [0]
+  expect either_plans_up_to(city, 1)[1].stops == [0]
 }
 
 test "a host isn't closed when just adding a stop is as good" {
@@ -58,7 +70,7 @@ test "a host isn't closed when just adding a stop is as good" {
   }
 
   expect score_at(city, [0, 2]) == score_at(city, [1, 2])
-  expect plans_up_to(city, 2).map(found => "{found.stops}") == ["[]", "[1]", "[1, 2]"]
+  expect either_plans_up_to(city, 2).map(found => "{found.stops}") == ["[]", "[1]", "[1, 2]"]
 }
 
 test "a host isn't closed for nothing along with a move that helps" {
@@ -76,9 +88,10 @@ test "a host isn't closed for nothing along with a move that helps" {
     max_trip: 8,
   }
 
-  plans = plans_up_to(city, 3)
+  plans = local_plans_up_to(city, 3)
   expect score_at(city, [0, 2, 5]) == score_at(city, [2, 4, 5])
   expect plans[2].stops == [6, 4] and plans[3].stops.sorted() == [2, 4, 5]
+  expect plans_up_to(city, 2)[2].beats(plans[2])
 }
 
 test "a pinned stop stays where nobody can reach it" {
@@ -88,12 +101,12 @@ test "a pinned stop stays where nobody can reach it" {
     max_trip: 3,
   }
 
-  expect plans_up_to(city, 2).map(found => "{found.stops}") == ["[1]", "[1, 0]"]
+  expect either_plans_up_to(city, 2).map(found => "{found.stops}") == ["[1]", "[1, 0]"]
 }
 
 test "no added stop and no single move would do better" (seed: u64) {
   city = random_city(seed, max_homes: 10, max_hosts: 7, max_families: 30)
-  plans = plans_up_to(city, city.hosts.size)
+  plans = either_plans_up_to(city, city.hosts.size)
   for position, found in plans {
     for free in 0..city.hosts.size {
       if found.stops.has(free) { continue }
@@ -133,9 +146,10 @@ fn best_of_every_choice(city: City, count: Size) -> Score {
   best
 }
 
+// A local search can't promise this of every city, but a change that loses one of these is worse.
 test "in 300 small cities, the search matches the best of every choice of hosts" {
   city = random_city(u64(each(0..300)), max_homes: 12, max_hosts: 9, max_families: 30)
-  for found in plans_up_to(city, city.hosts.size) {
+  for found in either_plans_up_to(city, city.hosts.size) {
     expect found.score() == best_of_every_choice(city, found.stops.size)
   }
 }
