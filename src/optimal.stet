@@ -26,7 +26,7 @@ pub fn is_shown_best(city: City, stops: [Size], assigned: Flow, prices: Prices) 
 
 // Puts a toll of 1 on each stop that an unserved family can reach, or that the users of another
 // such stop can. If any of those had room, one more family could be served.
-fn bottleneck_tolls(city: City, stops: [Size], assigned: Flow) -> List<Size> {
+pub fn bottleneck_tolls(city: City, stops: [Size], assigned: Flow) -> List<Size> {
   claim result.size == stops.size
 
   var tolls = List.filled(stops.size, Size(0)), waiting = List<Size>()
@@ -94,7 +94,7 @@ fn most_earned(city: City, stops: [Size], prices: Prices, are_trips_free: Bool) 
 }
 
 // Returns what a family here would keep after the trip and the toll, at the stop where that's most.
-fn most_kept(
+pub fn most_kept(
   city: City,
   stops: [Size],
   prices: Prices,
@@ -121,7 +121,7 @@ fn most_kept(
   most
 }
 
-spec fn earned(assignments: [Assignment], reward: Int, are_trips_free: Bool) -> Int {
+pub spec fn earned(assignments: [Assignment], reward: Int, are_trips_free: Bool) -> Int {
   reward * served(assignments) - if are_trips_free { 0 } else { travel(assignments) }
 }
 

@@ -1,7 +1,7 @@
 // A plan is a choice of hosts, with the families assigned to them. Only this module can make one,
 // and every plan keeps the rules that are claimed below.
 import ./city { City, Families, Host }
-import ./flow { Assignment, Flow, Score, Stop }
+import ./flow { Assignment, Flow, Prices, Score, Stop }
 import ./geo
 import ./optimal
 import ./rules
@@ -11,12 +11,14 @@ pub type Plan {
   pub readonly city: Frozen<City>,
   pub readonly stops: List<Size>,
   pub readonly flow: Flow,
+  pub readonly prices: Prices,
 }
   claim rules.are_at_hosts(@city, @stops)
   claim rules.keeps_pins(@city, @stops)
   claim rules.is_allowed(@city, @stops, @flow)
   claim rules.is_best(@city, @stops, @flow)
   claim every sent in @flow.assignments { sent.families > 0 }
+  claim @prices.tolls.size == @stops.size
 
 pub fn sites(city: City, stops: [Size]) -> List<Stop> {
   stops.map(host => Stop { at: city.hosts[host].at, capacity: city.hosts[host].capacity })
@@ -39,7 +41,7 @@ pub fn Plan.new(city: Frozen<City>, take stops: List<Size>) -> Plan {
     panic("the least-cost flow couldn't be shown to be the best")
   }
 
-  Plan { city, stops, flow: assigned }
+  Plan { city, stops, flow: assigned, prices }
 }
 
 // Nothing is proved about how a flow is found, so each one is checked before it becomes a plan.

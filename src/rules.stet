@@ -1,6 +1,6 @@
 // The rules of NOTES.md, as terms for claims. `stops` has the position of each stop's host.
 import ./city { City }
-import ./flow { Assignment, Flow }
+import ./flow { Assignment, Flow, Score }
 import ./geo
 
 // Every stop is at a listed host, and no host has two.
@@ -112,6 +112,12 @@ pub spec fn is_better(a: Flow, b: Flow) -> Bool {
   served(a.assignments) > served(b.assignments)
     or (served(a.assignments) == served(b.assignments)
       and travel(a.assignments) < travel(b.assignments))
+}
+
+// The flow is no better than this score.
+pub spec fn is_at_most(assigned: Flow, most: Score) -> Bool {
+  served(assigned.assignments) < most.served
+    or (served(assigned.assignments) == most.served and travel(assigned.assignments) >= most.travel)
 }
 
 // The served and the unserved are all of the city's families.
