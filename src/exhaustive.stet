@@ -1,4 +1,5 @@
 // Finds the very best hosts, when there are few enough ways to choose them to consider every one.
+import ./ceiling { Ceiling }
 import ./choices
 import ./city { City }
 import ./flow { Flow }
@@ -24,13 +25,19 @@ pub fn improve(found: Plan, before: [Size]) -> Plan {
   proof splits_at_pins(city, found.stops, pins, unpinned)
   candidates = choices.list(unpinned, found.stops.size - pins.size, max_choices) else return found
 
-  var best = found
+  // Each plan that has to be made gives another ceiling, so most choices never need one.
+  var best = found, ceilings: List<Ceiling> = [Ceiling.new(found)]
   for done, choice in candidates {
     invariant best.city == city and best.stops.size == found.stops.size
     invariant identical(best, found) or is_preferred(best.stops, best.flow, found, before)
     invariant every tried in 0..done { has_no_rival_at(pins + candidates[tried], best, before) }
+    invariant every known in ceilings { known.city == city }
 
-    best = preferred(best, Plan.new(city, copy pins + choice), before)
+    stops = copy pins + choice
+    if is_ruled_out(stops, ceilings, best, before) { continue }
+    rival = Plan.new(city, stops)
+    ceilings.push(Ceiling.new(rival))
+    best = preferred(best, rival, before)
   }
 
   prove every stops: List<Size> {
@@ -47,6 +54,16 @@ pub fn improve(found: Plan, before: [Size]) -> Plan {
   best
 }
 
+fn is_ruled_out(stops: [Size], ceilings: [Ceiling], best: Plan, before: [Size]) -> Bool {
+  proved require rules.are_at_hosts(best.city, stops),
+    every known in ceilings { known.city == best.city }
+  claim if result { has_no_rival_at(stops, best, before) }
+
+  to_beat = standing(best, before)
+  still_open = count_open(before, stops)
+  ceilings.any(known => (known.at(stops).rank(), still_open) <= to_beat)
+}
+
 // A tie goes to `best`.
 fn preferred(best: Plan, rival: Plan, before: [Size]) -> Plan {
   proved require rival.city == best.city
@@ -57,18 +74,15 @@ fn preferred(best: Plan, rival: Plan, before: [Size]) -> Plan {
     if has_no_rival_at(stops, best, before) { has_no_rival_at(stops, result, before) }
   }
 
-  if standing(rival.score(), rival.stops, before) > standing(best.score(), best.stops, before) {
-    rival
-  } else {
-    best
-  }
+  if standing(rival, before) > standing(best, before) { rival } else { best }
 }
 
 // Higher is preferred.
-fn standing(score: flow.Score, stops: [Size], before: [Size]) -> (Int, i128, Int) {
-  (served, saving) = score.rank()
-  (served, saving, before.count(host => stops.has(host)))
+fn standing(option: Plan, before: [Size]) -> ((Int, i128), Int) {
+  (option.score().rank(), count_open(before, option.stops))
 }
+
+fn count_open(before: [Size], stops: [Size]) -> Int { before.count(host => stops.has(host)) }
 
 // These stops, with the families assigned like this, are better than the plan. Or else they're as
 // good, and keep more of the earlier hosts open.

@@ -130,15 +130,23 @@ test "the plan priced for an extra stop is the one found by asking for that many
   }
 }
 
-fn best_of_every_choice(city: City, count: Size) -> Score {
-  var best = Score { served: 0, travel: 0 }
+fn every_choice(city: City, count: Size) -> List<List<Size>> {
+  var all = List<List<Size>>()
   for mask in 0..(1 << city.hosts.size) {
     var stops = List<Size>()
     for position, site in city.hosts {
       if site.is_pinned or ((mask >> position) & 1) == 1 { stops.push(position) }
     }
 
-    if stops.size != count { continue }
+    if stops.size == count { all.push(stops) }
+  }
+
+  all
+}
+
+fn best_of_every_choice(city: City, count: Size) -> Score {
+  var best = Score { served: 0, travel: 0 }
+  for stops in every_choice(city, count) {
     score = score_at(city, stops)
     if score.beats(best) { best = score }
   }
@@ -159,5 +167,37 @@ test "with 30 neighborhoods and 12 hosts, no other choice of up to 4 is better" 
   city.hosts[5].is_pinned = each(false, true)
   for found in plans_up_to(city, 4) {
     expect found.score() == best_of_every_choice(city, found.stops.size)
+  }
+}
+
+test "no choice is better, or as good with fewer hosts closed" (seed: u64) {
+  city = random_city(seed, max_homes: 6, max_hosts: 8, max_families: 3)
+  plans = plans_up_to(city, city.hosts.size)
+  for position, after in plans[1..] {
+    before = plans[position].stops
+    for stops in every_choice(city, after.stops.size) {
+      score = score_at(city, stops)
+      expect not score.beats(after.score())
+      if score != after.score() { continue }
+      expect before.count(open => stops.has(open)) <= before.count(open => after.stops.has(open))
+    }
+  }
+}
+
+// Of 17 hosts, there are too many ways to choose 8 or 9, but not 7 or 10.
+test "across the limit and back, an extra stop is as priced, and moves nothing without a gain" {
+  city = towns.tight_city(u64(each(0..3)), home_count: 30, host_count: 17)
+  plans = plans_up_to(city, 10)
+  expect plans_up_to(city, 8) == plans[..9]
+  for count in 7..=10 {
+    (before, after) = (plans[count - 1], plans[count])
+    expect not before.beats(after)
+    if count is 8 | 9 { expect after == grow_locally(before) }
+    for closed in before.stops.filter(open => not after.stops.has(open)) {
+      expect after.beats(add_best_host(before))
+      for stop, opened in after.stops {
+        expect before.stops.has(opened) or after.beats(after.with_stop_moved(stop, closed))
+      }
+    }
   }
 }

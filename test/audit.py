@@ -37,11 +37,10 @@ def run(stops, limit, van_load):
     return sections
 
 
-def audit(home_count, host_count, most_families, area, stops, limit, van_load):
+def audit(home_count, host_count, most_families, area, stops, limit, van_load, pinned=("H3", "H7")):
     rng = random.Random(1)
     families = {f"N{i}": rng.randint(0, most_families) for i in range(home_count)}
     capacity = {f"H{i}": rng.randint(van_load // 2, van_load * 5 // 4) for i in range(host_count)}
-    pinned = ["H3", "H7"]
     at = {name: [round(rng.uniform(*side), 5) for side in area] for name in [*families, *capacity]}
     write_sheet("homes.csv", "families", [(name, *at[name], families[name]) for name in families])
     write_sheet(
@@ -92,6 +91,11 @@ EARTH = [(-90, 90), (-180, 180)]
 # Detroit by neighborhood with short loads, and then by census block group with ample ones.
 audit(200, 60, most_families=40, area=DETROIT, stops=6, limit=3, van_load=400)
 audit(900, 150, most_families=20, area=DETROIT, stops=8, limit=5, van_load=1400)
+
+# The most ways to choose that are all considered: 8 of 16 hosts, and 2 more than many pins.
+audit(200, 16, most_families=40, area=DETROIT, stops=8, limit=5, van_load=450, pinned=[])
+TODAY = [f"H{i}" for i in range(20)]
+audit(900, 150, most_families=20, area=DETROIT, stops=20, limit=8, van_load=500, pinned=TODAY)
 
 # Counts and distances near the largest that can be given.
 audit(300, 30, most_families=2**32 - 1, area=EARTH, stops=8, limit=25000, van_load=3_400_000_000)
