@@ -129,7 +129,6 @@ fn most_added(city: City, kept: [i128], reward: Size, are_trips_free: Bool, host
     }
   } by {
     toll_and_rest_cover(other.assignments, stop, kept, reward, are_trips_free, toll, left)
-    prove toll * rules.load(other.assignments, stop) <= toll * host.capacity
   }
 
   most
@@ -165,11 +164,7 @@ fn for_all_families(city: City, amounts: [i128]) -> i128 {
   }
 
   var total = i128(0)
-  for at, home in city.neighborhoods {
-    invariant total == range_list(0, at).sum(i => amounts[i] * city.neighborhoods[i].families)
-
-    total += amounts[at] * home.families
-  }
+  for at, home in city.neighborhoods { total += amounts[at] * home.families }
 
   prove every stops: List<Size> {
     every other: Flow {

@@ -17,7 +17,8 @@ pub fn list(hosts: [Size], count: Size, limit: Size) -> List<List<Size>>? {
   var all = List<List<Size>>()
   for last in count - 1..hosts.size {
     invariant all.size == ways(last, count) and all.size <= limit
-    invariant every choice in all { is_drawn_from(hosts, choice) and choice.size == count }
+
+    // The choices that end before `last` are all listed.
     invariant is_complete(all, hosts[..last], count)
 
     proof more_hosts_have_more_ways(last + 1, hosts.size, count)

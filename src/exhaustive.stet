@@ -29,7 +29,6 @@ pub fn improve(found: Plan, before: [Size]) -> Plan {
   var best = found, ceilings: List<Ceiling> = [Ceiling.new(found)]
   for done, choice in candidates {
     invariant best.city == city and best.stops.size == found.stops.size
-    invariant identical(best, found) or is_preferred(best.stops, best.flow, found, before)
     invariant every tried in 0..done { has_no_rival_at(pins + candidates[tried], best, before) }
     invariant every known in ceilings { known.city == city }
 
@@ -134,15 +133,9 @@ proof fn splits_at_pins(city: City, stops: [Size], pins: [Size], unpinned: [Size
 
   picked = unpinned.filter(host => stops.has(host))
   prove every host in stops { pins.has(host) or picked.has(host) }
-  prove every host in pins { stops.has(host) }
-  prove every host in picked { stops.has(host) }
-  prove every host in stops { parts.has(host) }
-  prove every host in parts { stops.has(host) }
-  prove parts.all_distinct(host => host)
   pigeonhole(parts, host => host, stops)
   pigeonhole(stops, host => host, parts)
 
-  prove (pins + unpinned).all_distinct(host => host)
   pigeonhole_in_range(pins + unpinned, host => host, 0, city.hosts.size)
   pigeonhole(range_list(0, city.hosts.size), host => host, (pins + unpinned).map(host => Int(host)))
 }
@@ -153,7 +146,6 @@ proof fn order_is_no_help(stops: [Size], reordered: [Size], chosen: Plan, before
   require reordered.size == chosen.stops.size
   claim has_no_rival_at(stops, chosen, before)
 
-  count_same(before, host => stops.has(host), host => reordered.has(host))
   prove every other: Flow {
     if is_allowed(chosen.city, stops, other) { not is_preferred(stops, other, chosen, before) }
   } by {

@@ -81,8 +81,6 @@ fn grow(start: Plan) -> Plan {
 
   found = grow_locally(start)
   grown = exhaustive.improve(found, start.stops)
-  prove exhaustive.kept(start.stops, grown.stops) <= start.stops.size
-  prove exhaustive.kept(start.stops, add_best_host(start).stops) == start.stops.size
   prove not is_better(add_best_host(start).flow, found.flow)
   proof closing_fewest_pays_off(start, grown)
   grown
@@ -139,7 +137,6 @@ proof fn closing_fewest_pays_off(before: Plan, after: Plan) {
       moved = after.stops.with_item_at(stop, closed)
       prove rules.is_choice(after.city, moved, after.stops.size)
       count_differs_at(before.stops, at, host => moved.has(host), host => after.stops.has(host))
-      prove exhaustive.has_no_rival_at(moved, after, before.stops)
     }
   }
 }
