@@ -21,7 +21,7 @@ That prints the average and longest trips, each stop's load, where each neighbor
       Stop 6 serves 60 more families, and saves 209.40 miles of travel.
         Open Fenkell Church
 
-Unpinned stops may move when one is added. To price one more stop with today's left where they are, pin them all. The example's hosts and counts are made up.
+Stops are listed in the order of the hosts' rows. Unpinned stops may move when one is added. To price one more stop with today's left where they are, pin them all. The example's hosts and counts are made up.
 
 | Option | |
 |-|-|
@@ -36,12 +36,30 @@ Both files are UTF-8 CSV with a header row, and coordinates are in decimal degre
 
 It exits with 0 for a plan, even one that leaves families unserved, with 2 for a mistake in the options or the files, and with 3 if the output can't be written. A closed pipe, as after `| head`, ends it quietly with 141.
 
+## When the hosts are the very best
+If there are 20,000 ways or fewer to choose the unpinned stops from the unpinned hosts, no other choice serves more families, or as many with less travel. To check your own list, leave out the pinned hosts and their stops, and count the rest:
+
+| Unpinned stops | The plan is the best with up to this many unpinned hosts |
+|-|-|
+| 1 | 20,000 |
+| 2 | 200 |
+| 3 | 50 |
+| 4 | 27 |
+| 5 | 20 |
+| 6 | 18 |
+| 7 | 17 |
+| Any number | 16 |
+
+If most hosts get a stop, look up the number that get none instead, so 23 stops among 27 hosts count as 4. Each extra stop's plan is counted by itself. With 25 unpinned hosts and 4 unpinned stops, the plan is the best, but the ones priced for a fifth and a sixth stop may not be.
+
 ## How it plans
 A trip is measured along a street grid, as miles north or south plus miles east or west, and not along real roads.
 
 Starting from the pinned stops, it adds one stop at a time, at the host that helps most. Each time, it alternates between assigning families by least-cost flow and moving each unpinned stop to the weighted median of its users, and settles the stops on the nearest free hosts. It then swaps stops to other hosts while that helps, starting both from the settled hosts and from the earlier ones, and keeps the better plan.
 
-That's a local search, so a better choice of hosts can exist, even one that serves more families. On four cores, 8 stops and 2 extra take about 0.2 s for 200 neighborhoods and 60 hosts, and 3 s for 900 and 150. The time grows steeply with the stops, and 20 of them take about 35 s in that larger city.
+Within the limit above, it then goes through every choice of hosts, skipping those that can be shown to be no better. Of equally good choices, it takes one that closes the fewest hosts. Beyond the limit there's only the local search, so a better choice can exist, even one that serves more families.
+
+On four cores, 8 stops and 2 extra take about 0.2 s for 200 neighborhoods and 16 or 60 hosts, and 3 s for 900 and 150. The time grows steeply with the stops, and 20 of them take about 35 s in that larger city.
 
 ## What's proved, checked and tested
 The proofs start from the neighborhoods and hosts as they were read, and from each trip as it was measured. They cover runs that finish, and don't rule out a panic.
@@ -56,13 +74,14 @@ The proofs start from the neighborhoods and hosts as they were read, and from ea
 - Stops are only at listed hosts, no host has two, and every pinned host has one.
 - The plan has as many stops as were asked for, and each extra plan has one more, as far as `--extra` and the hosts go. A number of stops from 1 up is refused only if there are too few hosts or too many pins.
 - The trip limit is the one that was given, and no capacity is above the van load.
+- With 20,000 ways or fewer to choose a plan's hosts, no other choice serves more families, or as many with less travel, however its families are assigned. No choice that's as good closes fewer hosts of the plan with one stop fewer. Both rest on the check above.
 - The plan that's priced for an extra stop is the one that asking for that many stops gives.
 - An extra stop never serves fewer families, or as many with more travel. That rests on the check above.
 - An extra stop closes a host only if moving any one of the newly opened stops back to it would serve fewer families, or as many with more travel. That rests on the check too.
 
 **Proved of the search:**
 - Each time a stop is added, the plan is at least as good as the one that comes of moving stops to their medians, settling them and swapping.
-- The step that moves a stop puts it at a weighted median of its users, and the moving ends only when no such step would help an unpinned stop. Listing a stop's users, and the flows and scores of the choices that are merely tried, are only tested.
+- The step that moves a stop puts it at a weighted median of its users, and the moving ends only when no such step would help an unpinned stop. Listing a stop's users, and the flows and scores of the choices that the local search merely tries, are only tested.
 - Each unpinned stop in turn settles on the nearest host that has no other stop.
 - The weighted median of positions along a line makes the total distance to them shortest.
 
@@ -72,10 +91,11 @@ The proofs start from the neighborhoods and hosts as they were read, and from ea
 - The served and the unserved add up to all the families. Averages are right to the nearest hundredth, and they and the longest trips cover just the served families.
 - The reason that's picked for unserved families fits the hosts and stops within their reach.
 - Each extra stop's remark gives the difference in families and miles from the plan before. If it gains anything, there's a line for each host to open or close, and for no other.
+- The stops, each neighborhood's assignments, the Open lines and then the Close lines are each in the order of the hosts' rows.
 
 These stop at the tables' cells and the remarks' lines. Laying those out, writing miles as decimals, and the titles, headings and wording are only tested.
 
 **Only tested:**
 - The flow solver's answer always passes the check. It's also compared with trying every assignment, and with a general flow solver.
-- The choice of hosts, which is compared with trying every choice in small cities, and how other ties are broken.
+- How good the local search's choice of hosts is, which is compared with trying every choice in small cities, and how other ties are broken.
 - Measuring trips, and reading the options and the files, including the pins and the hosts' own capacities.
