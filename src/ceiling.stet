@@ -52,7 +52,7 @@ pub fn Ceiling.new(from: Plan) -> Ceiling {
 pub fn Ceiling.at(self, stops: [Size]) -> Score {
   proved require are_at_hosts(@city, stops)
   claim every other: Flow {
-    if is_allowed(@city, stops, other) { rules.is_at_most(other, result) }
+    if is_allowed(@city, stops, other) { rules.is_at_most(@city, other, result) }
   }
 
   served = @head_count.at(stops)

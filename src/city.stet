@@ -3,7 +3,9 @@ import ./geo { Miles, Point }
 
 pub type Families = Int where 0 <= it <= u32.max_value()
 
-pub data Neighborhood { name: Text, at: Point, families: Families }
+// `minimum` is how many of its families the neighborhood is promised.
+pub data Neighborhood { name: Text, at: Point, families: Families, minimum: Families = 0 }
+  where minimum <= families
 
 // `capacity` is the most families that a stop here can serve. A pinned host always has a stop.
 pub data Host { name: Text, at: Point, capacity: Families, is_pinned: Bool }

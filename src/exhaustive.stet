@@ -77,7 +77,7 @@ fn preferred(best: Plan, rival: Plan, before: [Size]) -> Plan {
 }
 
 // Higher is preferred.
-fn standing(option: Plan, before: [Size]) -> ((Int, i128), Int) {
+fn standing(option: Plan, before: [Size]) -> ((Int, Int, i128), Int) {
   (option.score().rank(), count_open(before, option.stops))
 }
 
@@ -86,8 +86,9 @@ fn count_open(before: [Size], stops: [Size]) -> Int { before.count(host => stops
 // These stops, with the families assigned like this, are better than the plan. Or else they're as
 // good, and keep more of the earlier hosts open.
 pub spec fn is_preferred(stops: [Size], assigned: Flow, than: Plan, before: [Size]) -> Bool {
-  is_better(assigned, than.flow)
-    or (not is_better(than.flow, assigned) and kept(before, stops) > kept(before, than.stops))
+  is_better(than.city, assigned, than.flow)
+    or (not is_better(than.city, than.flow, assigned)
+      and kept(before, stops) > kept(before, than.stops))
 }
 
 pub spec fn kept(before: [Size], stops: [Size]) -> Int { before.count(host => stops.has(host)) }

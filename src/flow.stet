@@ -18,23 +18,47 @@ pub data Flow { assignments: List<Assignment>, unserved: List<Families> }
 pub data Prices { reward: Size, tolls: List<Size> }
 
 // `travel` is the sum of every served family's trip, in hundredths of a mile.
-pub data Score { served: Int, travel: i128 }
+pub data Score { shortfall: Int = 0, served: Int, travel: i128 }
 
-// Higher is better. Serving one more family outweighs any amount of travel.
-pub fn Score.rank(self) -> (Int, i128) { (@served, -@travel) }
+// Higher is better. Any shortfall outweighs the number served, and that outweighs any travel.
+pub fn Score.rank(self) -> (Int, Int, i128) { (-@shortfall, @served, -@travel) }
 
 pub fn Score.beats(self, other: Score) -> Bool { @rank() > other.rank() }
 
-pub fn score(assignments: [Assignment]) -> Score {
+pub fn score(city: City, assignments: [Assignment]) -> Score {
+  claim result.shortfall == rules.shortfall(city, assignments)
   claim result.served == rules.served(assignments) and result.travel == rules.travel(assignments)
 
-  var total = Score { served: 0, travel: 0 }
-  for assignment in assignments {
-    total.served += assignment.families
-    total.travel += i128(assignment.families) * assignment.trip.units
+  Score {
+    shortfall: shortfalls(city, assignments).sum(),
+    served: total_served(assignments),
+    travel: total_travel(assignments),
+  }
+}
+
+// Returns each neighborhood's shortfall.
+pub fn shortfalls(city: City, assignments: [Assignment]) -> List<Int> {
+  claim result.size == city.neighborhoods.size
+  claim every home, short in result { short == rules.shortfall_at(city, assignments, home) }
+
+  var short = city.neighborhoods.map(home => Int(home.minimum))
+  for sent in assignments {
+    short[sent.neighborhood] = max(short[sent.neighborhood] - sent.families, 0)
   }
 
-  total
+  short
+}
+
+pub fn total_served(assignments: [Assignment]) -> Int {
+  claim result == rules.served(assignments)
+
+  assignments.sum(sent => Int(sent.families))
+}
+
+pub fn total_travel(assignments: [Assignment]) -> i128 {
+  claim result == rules.travel(assignments)
+
+  assignments.sum(sent => i128(sent.families) * sent.trip.units)
 }
 
 // Returns the served families' average trip, to the nearest hundredth of a mile, with a half
@@ -46,9 +70,9 @@ pub fn average_trip(assignments: [Assignment]) -> i128? {
     -served < 2 * (average * served - rules.travel(assignments)) <= served
   }
 
-  total = score(assignments)
-  if total.served == 0 { return none }
-  (2 * total.travel + total.served).floor_div(2 * i128(total.served))
+  count = total_served(assignments)
+  if count == 0 { return none }
+  (2 * total_travel(assignments) + count).floor_div(2 * i128(count))
 }
 
 pub fn longest_trip(assignments: [Assignment]) -> Miles? {

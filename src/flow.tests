@@ -1,6 +1,6 @@
 import graph
 import ./city { Host }
-import ./towns { home, host, random_city }
+import ./towns { home, host, promised, random_city }
 
 fn assign_to_hosts(city: City) -> Flow {
   assign(city, city.hosts.map(site => Stop { at: site.at, capacity: site.capacity }))
@@ -20,7 +20,7 @@ test "a neighborhood is split when its nearest stop fills up" {
 test "families go farther to make room for those with no other stop in reach" {
   hosts: List<Host> = [host(2, 5), host(5, 5)]
   city = City { neighborhoods: [home(2, 5), home(0, 5)], hosts, max_trip: 3 }
-  expect score(assign_to_hosts(city).assignments) == Score { served: 10, travel: 2500 }
+  expect score(city, assign_to_hosts(city).assignments) == Score { served: 10, travel: 2500 }
 }
 
 test "a trip may be as long as the limit, and no longer" {
@@ -58,7 +58,7 @@ test "no way of assigning the families is better" {
   families = city.neighborhoods.flat_map(place => List.filled(place.families, place.at))
   var room = city.hosts.map(site => Int(site.capacity))
   (served, travel) = best_by_trial(city, families, edit room)
-  expect score(assign_to_hosts(city).assignments) == Score { served, travel }
+  expect score(city, assign_to_hosts(city).assignments) == Score { served, travel }
 }
 
 // The same job, done by the library's general solver.
@@ -113,11 +113,13 @@ test "larger cities score the same as with a general solver" {
     max_families: each(3, 50, 30_000_000),
   )
   stops = city.hosts.map(site => Stop { at: site.at, capacity: site.capacity })
-  expect score(assign(city, stops).assignments) == score(assign_by_network(city, stops).assignments)
+  expect score(city, assign(city, stops).assignments)
+    == score(city, assign_by_network(city, stops).assignments)
 }
 
 test "any city on Earth scores the same as with a general solver" (city: City, stops: List<Stop>) {
-  expect score(assign(city, stops).assignments) == score(assign_by_network(city, stops).assignments)
+  expect score(city, assign(city, stops).assignments)
+    == score(city, assign_by_network(city, stops).assignments)
 }
 
 test "an average is weighted by families, and half a hundredth is rounded up" {
@@ -125,4 +127,32 @@ test "an average is weighted by families, and half a hundredth is rounded up" {
   far = Assignment { ..near, families: 1, trip: 1.02 }
   expect average_trip([near, far]) == 101 and longest_trip([near, far]) == 1.02
   expect average_trip([near, Assignment { ..far, trip: 1.01 }]) == 100
+}
+
+test "a shortfall counts those out of reach, and a surplus elsewhere doesn't make up for it" {
+  city = City {
+    neighborhoods: [
+      promised(0, 9, minimum: 2),
+      promised(1, 9, minimum: 7),
+      promised(30, 9, minimum: 4),
+    ],
+    hosts: [],
+    max_trip: 3,
+  }
+
+  sent = [
+    Assignment { neighborhood: 0, stop: 0, families: 9, trip: 0 },
+    Assignment { neighborhood: 1, stop: 0, families: 2, trip: 1 },
+    Assignment { neighborhood: 1, stop: 1, families: 3, trip: 2 },
+  ]
+
+  expect shortfalls(city, sent) == [0, 2, 4]
+  expect score(city, sent) == Score { shortfall: 6, served: 14, travel: 800 }
+}
+
+test "less shortfall comes first, then more families, and then less travel" {
+  plain = Score { shortfall: 5, served: 100, travel: 100 }
+  expect Score { shortfall: 4, served: 1, travel: 900 }.beats(plain)
+  expect Score { ..plain, served: 101, travel: 900 }.beats(plain)
+  expect Score { ..plain, travel: 99 }.beats(plain) and not plain.beats(plain)
 }

@@ -15,7 +15,7 @@ pub fn is_shown_best(city: City, stops: [Size], assigned: Flow, prices: Prices) 
   claim if result { rules.is_best(city, stops, assigned) }
 
   if prices.tolls.size != stops.size { return false }
-  score = flow.score(assigned.assignments)
+  score = flow.score(city, assigned.assignments)
 
   // If trips are free and the reward is 1, an assignment earns the number that it serves.
   head_count = Prices { reward: 1, tolls: bottleneck_tolls(city, stops, assigned) }

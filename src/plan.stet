@@ -27,7 +27,7 @@ pub fn sites(city: City, stops: [Size]) -> List<Stop> {
 // Returns the score that a plan at these hosts would have. The search tries thousands of choices,
 // and only pays for checking those that it makes into plans.
 pub fn trial_score(city: City, stops: [Size]) -> Score {
-  flow.score(flow.assign(city, sites(city, stops)).assignments)
+  flow.score(city, flow.assign(city, sites(city, stops)).assignments)
 }
 
 // Assigns the city's families to stops at these hosts.
@@ -93,7 +93,7 @@ fn is_valid(city: City, stops: [Size], assigned: Flow) -> Bool {
   true
 }
 
-pub fn Plan.score(self) -> Score { flow.score(@flow.assignments) }
+pub fn Plan.score(self) -> Score { flow.score(@city, @flow.assignments) }
 
 pub fn Plan.unserved(self) -> Int {
   claim result == @city.neighborhoods.sum(home => home.families) - rules.served(@flow.assignments)
@@ -103,7 +103,7 @@ pub fn Plan.unserved(self) -> Int {
 }
 
 pub fn Plan.beats(self, other: Plan) -> Bool {
-  claim result == rules.is_better(@flow, other.flow)
+  claim if other.city == @city { result == rules.is_better(@city, @flow, other.flow) }
 
   @score().beats(other.score())
 }
@@ -120,7 +120,7 @@ pub fn Plan.stop_at(self, host: Size) -> Size {
 pub fn Plan.with_stop_at(self, host: Size) -> Plan {
   proved require host < @city.hosts.size and not @stops.has(host)
   claim result.city == @city and result.stops == @stops + [host]
-  claim not rules.is_better(@flow, result.flow)
+  claim not rules.is_better(@city, @flow, result.flow)
 
   // The families could all stay where they are, and the new plan is the best.
   prove rules.is_allowed(@city, @stops + [host], @flow)

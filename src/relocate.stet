@@ -20,7 +20,7 @@ pub fn relocate(start: Plan) -> Plan {
 // Moves each unpinned stop in turn to the weighted median of its users, and assigns the families
 // again, until no move helps.
 fn drift(start: Plan) -> Draft {
-  claim leaves_pins(start, result.sites) and not is_better(start.flow, result.flow)
+  claim leaves_pins(start, result.sites) and not is_better(start.city, start.flow, result.flow)
   claim every stop in 0..start.stops.size {
     start.host(stop).is_pinned or move_to_center(start.city, result, stop) is none
   }
@@ -61,10 +61,10 @@ fn move_to_center(city: City, draft: Draft, stop: Size) -> Draft? {
 
   claim (result is not none)
     == (median.center(users_of(city, draft.flow, stop)) is some(center)
-      and is_better(with_stop_at(city, draft, stop, center).flow, draft.flow))
+      and is_better(city, with_stop_at(city, draft, stop, center).flow, draft.flow))
 
   moved = with_stop_at(city, draft, stop, try median.center(users_of(city, draft.flow, stop)))
-  is_gain = flow.score(moved.flow.assignments).beats(flow.score(draft.flow.assignments))
+  is_gain = flow.score(city, moved.flow.assignments).beats(flow.score(city, draft.flow.assignments))
   if is_gain { moved } else { none }
 }
 

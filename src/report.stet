@@ -97,7 +97,7 @@ fn stop_row(chosen: Plan, stop: Size) -> List<Text> {
   sent = chosen.flow.assignments.filter(assignment => assignment.stop == stop)
   [
     host.name,
-    flow.score(sent).served.with_commas(),
+    flow.total_served(sent).with_commas(),
     host.capacity.with_commas(),
     average_trip(sent),
     longest_trip(sent),
@@ -192,7 +192,7 @@ pub spec fn are_successive(plans: [Plan]) -> Bool {
   every next in 1..plans.size {
     plans[next].city == plans[next - 1].city
       and plans[next].stops.size == plans[next - 1].stops.size + 1
-      and not rules.is_better(plans[next - 1].flow, plans[next].flow)
+      and not rules.is_better(plans[next].city, plans[next - 1].flow, plans[next].flow)
   }
 }
 
@@ -224,7 +224,7 @@ fn comparison_row(option: Plan) -> List<Text> {
   claim result[1] == decimal_with_commas(rules.served(sent))
   claim result[2] == decimal_with_commas(families - rules.served(sent))
   claim result[3] == average_trip(sent) and result[4] == longest_trip(sent)
-  claim result[5] == miles(flow.score(sent).travel)
+  claim result[5] == miles(flow.total_travel(sent))
 
   [
     "{option.stops.size}",
@@ -265,7 +265,7 @@ fn extra_stop(before: Plan, after: Plan) -> Text {
 fn changes(before: Plan, after: Plan) -> List<Text> {
   spec opened = after.stops.sorted().filter(host => not before.stops.has(host))
   spec closed = before.stops.sorted().filter(host => not after.stops.has(host))
-  claim if rules.is_better(after.flow, before.flow) {
+  claim if rules.is_better(after.city, after.flow, before.flow) {
     result.size == opened.size + closed.size
       and (every at, host in opened { result[at] == change("Open", after, host) })
       and (every at, host in closed { result[opened.size + at] == change("Close", before, host) })

@@ -58,7 +58,7 @@ pub spec fn loads_fit(city: City, stops: [Size], assigned: Flow) -> Bool {
 // No allowed way of assigning the families to these stops is better.
 pub spec fn is_best(city: City, stops: [Size], assigned: Flow) -> Bool {
   every other: Flow {
-    if is_allowed(city, stops, other) { not is_better(other, assigned) }
+    if is_allowed(city, stops, other) { not is_better(city, other, assigned) }
   }
 }
 
@@ -86,7 +86,7 @@ pub spec fn is_best_of_all(city: City, count: Int, assigned: Flow) -> Bool {
   every stops: List<Size> {
     every other: Flow {
       if is_choice(city, stops, count) and is_allowed(city, stops, other) {
-        not is_better(other, assigned)
+        not is_better(city, other, assigned)
       }
     }
   }
@@ -107,15 +107,33 @@ pub spec fn travel(assignments: [Assignment]) -> Int {
   assignments.sum(sent => sent.families * sent.trip.units)
 }
 
-// `a` serves more families than `b`, or as many with less travel.
-pub spec fn is_better(a: Flow, b: Flow) -> Bool {
+// How many more of a neighborhood's families would have to be served to reach its minimum.
+pub spec fn shortfall_at(city: City, assignments: [Assignment], home: Int) -> Int {
+  max((city.neighborhoods.get(home)?.minimum else 0) - sent_from(assignments, home), 0)
+}
+
+pub spec fn shortfall(city: City, assignments: [Assignment]) -> Int {
+  range_list(0, city.neighborhoods.size).sum(home => shortfall_at(city, assignments, home))
+}
+
+// `a` has less shortfall than `b`. Or else it has as much, and serves more families, or as many
+// with less travel.
+pub spec fn is_better(city: City, a: Flow, b: Flow) -> Bool {
+  if shortfall(city, a.assignments) != shortfall(city, b.assignments) {
+    return shortfall(city, a.assignments) < shortfall(city, b.assignments)
+  }
+
   served(a.assignments) > served(b.assignments)
     or (served(a.assignments) == served(b.assignments)
       and travel(a.assignments) < travel(b.assignments))
 }
 
 // The flow is no better than this score.
-pub spec fn is_at_most(assigned: Flow, most: Score) -> Bool {
+pub spec fn is_at_most(city: City, assigned: Flow, most: Score) -> Bool {
+  if shortfall(city, assigned.assignments) != most.shortfall {
+    return shortfall(city, assigned.assignments) > most.shortfall
+  }
+
   served(assigned.assignments) < most.served
     or (served(assigned.assignments) == most.served and travel(assigned.assignments) >= most.travel)
 }
@@ -151,6 +169,7 @@ pub proof fn order_is_ignored(city: City, stops: [Size], reordered: [Size], assi
   require reordered.size <= 1 << 48, is_allowed(city, stops, assigned)
   claim any other: Flow {
     is_allowed(city, reordered, other)
+      and shortfall(city, other.assignments) == shortfall(city, assigned.assignments)
       and served(other.assignments) == served(assigned.assignments)
       and travel(other.assignments) == travel(assigned.assignments)
   }

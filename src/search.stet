@@ -16,10 +16,13 @@ pub fn plans_up_to(city: City, most: Size) -> List<Plan> {
     found.city == Frozen.of(city) and found.stops.size == city.pinned_count() + added
   }
 
-  // Each grows out of the one before, and never serves fewer families, or as many with more travel.
+  // Each grows out of the one before, and is never worse.
   claim identical(result[0], only_pinned(city))
   claim every next in 1..result.size { identical(result[next], grow(result[next - 1])) }
-  claim every next in 1..result.size { not is_better(result[next - 1].flow, result[next].flow) }
+  claim every next in 1..result.size {
+    not is_better(city, result[next - 1].flow, result[next].flow)
+  }
+
   claim every found in result {
     if rules.has_few_choices(city, found.stops.size) {
       rules.is_best_of_all(city, found.stops.size, found.flow)
@@ -63,14 +66,14 @@ fn only_pinned(city: City) -> Plan { Plan.new(Frozen.of(city), plan.pinned_hosts
 // Adds one stop, and lets the others move to make the most of it.
 fn grow(start: Plan) -> Plan {
   claim result.city == start.city and result.stops.size == start.stops.size + 1
-  claim not is_better(start.flow, result.flow)
+  claim not is_better(start.city, start.flow, result.flow)
 
   // The plan is at least as good as what comes of moving the stops to their users' medians.
-  claim not is_better(swap_hosts(relocate(add_best_host(start))).flow, result.flow)
+  claim not is_better(start.city, swap_hosts(relocate(add_best_host(start))).flow, result.flow)
 
   // Stops move only if that beats just adding one, and no host is closed for nothing.
   claim result.stops == add_best_host(start).stops
-    or is_better(result.flow, add_best_host(start).flow)
+    or is_better(start.city, result.flow, add_best_host(start).flow)
   claim closures_pay_off(start, result)
 
   // With few choices, this is the best, and no choice that's as good closes fewer hosts.
@@ -81,7 +84,7 @@ fn grow(start: Plan) -> Plan {
 
   found = grow_locally(start)
   grown = exhaustive.improve(found, start.stops)
-  prove not is_better(add_best_host(start).flow, found.flow)
+  prove not is_better(start.city, add_best_host(start).flow, found.flow)
   proof closing_fewest_pays_off(start, grown)
   grown
 }
@@ -89,10 +92,10 @@ fn grow(start: Plan) -> Plan {
 // Adds one stop by medians and swaps.
 fn grow_locally(start: Plan) -> Plan {
   claim result.city == start.city and result.stops.size == start.stops.size + 1
-  claim not is_better(start.flow, result.flow)
-  claim not is_better(swap_hosts(relocate(add_best_host(start))).flow, result.flow)
+  claim not is_better(start.city, start.flow, result.flow)
+  claim not is_better(start.city, swap_hosts(relocate(add_best_host(start))).flow, result.flow)
   claim result.stops == add_best_host(start).stops
-    or is_better(result.flow, add_best_host(start).flow)
+    or is_better(start.city, result.flow, add_best_host(start).flow)
   claim closures_pay_off(start, result)
 
   added = add_best_host(start)
@@ -117,7 +120,7 @@ spec fn closures_pay_off(before: Plan, after: Plan) -> Bool {
 spec fn is_worse_moved(chosen: Plan, stop: Size, host: Size) -> Bool {
   every other: Flow {
     if rules.is_allowed(chosen.city, chosen.stops.with_item_at(stop, host), other) {
-      is_better(chosen.flow, other)
+      is_better(chosen.city, chosen.flow, other)
     }
   }
 }
@@ -144,8 +147,8 @@ proof fn closing_fewest_pays_off(before: Plan, after: Plan) {
 // Swaps hosts, both from where the stops are and from where their medians lead.
 fn rearrange(start: Plan) -> Plan {
   claim result.city == start.city and result.stops.size == start.stops.size
-  claim identical(result, start) or is_better(result.flow, start.flow)
-  claim not is_better(swap_hosts(relocate(start)).flow, result.flow)
+  claim identical(result, start) or is_better(start.city, result.flow, start.flow)
+  claim not is_better(start.city, swap_hosts(relocate(start)).flow, result.flow)
 
   settled = relocate(start)
   from_start = swap_hosts(start)
@@ -164,7 +167,7 @@ fn undo_needless_move(before: Plan, after: Plan) -> Plan? {
   claim if result is some(undone) {
     undone.city == after.city
       and undone.stops.size == after.stops.size
-      and not is_better(after.flow, undone.flow)
+      and not is_better(after.city, after.flow, undone.flow)
   }
 
   for closed in before.stops {
@@ -181,7 +184,7 @@ fn undo_needless_move(before: Plan, after: Plan) -> Plan? {
 
 fn add_best_host(start: Plan) -> Plan {
   claim result.city == start.city and result.stops.size == start.stops.size + 1
-  claim not is_better(start.flow, result.flow)
+  claim not is_better(start.city, start.flow, result.flow)
   claim every host in start.stops { result.stops.has(host) }
 
   free = plan.free_hosts(start.city, start.stops)
@@ -195,7 +198,7 @@ fn add_best_host(start: Plan) -> Plan {
 // median can't see: the hosts' capacities, and the families that no stop reaches yet.
 fn swap_hosts(start: Plan) -> Plan {
   claim result.city == start.city and result.stops.size == start.stops.size
-  claim identical(result, start) or is_better(result.flow, start.flow)
+  claim identical(result, start) or is_better(start.city, result.flow, start.flow)
 
   var current = start, stop: Size = 0, untried = start.stops.size
   while untried > 0 {
@@ -217,7 +220,7 @@ fn better_host(start: Plan, stop: Size) -> Plan? {
   claim if result is some(moved) {
     moved.city == start.city
       and moved.stops.size == start.stops.size
-      and is_better(moved.flow, start.flow)
+      and is_better(start.city, moved.flow, start.flow)
   }
 
   if start.host(stop).is_pinned { return none }

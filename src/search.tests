@@ -2,7 +2,7 @@ import ./flow { Score }
 import ./towns { home, host, random_city }
 
 fn score_at(city: City, stops: [Size]) -> Score {
-  flow.score(flow.assign(city, plan.sites(city, stops)).assignments)
+  flow.score(city, flow.assign(city, plan.sites(city, stops)).assignments)
 }
 
 // The plans as they would be if there were too many choices to consider them all.

@@ -13,6 +13,10 @@ pub fn home(east: Int, families: Families, north: Int = 0) -> Neighborhood {
   Neighborhood { name: "home {east} {north}", at: point(east, north), families }
 }
 
+pub fn promised(east: Int, families: Families, minimum: Families) -> Neighborhood {
+  Neighborhood { ..home(east, families), minimum }
+}
+
 pub fn host(east: Int, capacity: Families, north: Int = 0, is_pinned: Bool = false) -> Host {
   Host { name: "host {east} {north}", at: point(east, north), capacity, is_pinned }
 }
