@@ -1,4 +1,4 @@
-import ./towns { home, host, random_city }
+import ./towns { home, host, promised, random_city }
 
 fn hosts_in(city: City, mask: Int) -> List<Size> {
   List
@@ -14,6 +14,18 @@ test "a host adds what it would save the families who gain most, as far as they 
   })
 
   expect Ceiling.new(Plan.new(city, [0])).at([0, 1]) == Score { served: 30, travel: 2000 }
+}
+
+test "a host cuts the shortfall only by what's promised to those in its reach" {
+  city = Frozen.of(City {
+    neighborhoods: [promised(0, 40, minimum: 9), promised(20, 40, minimum: 5)],
+    hosts: [host(0, 50), host(20, 50), host(21, 3)],
+    max_trip: 2,
+  })
+
+  ceiling = Ceiling.new(Plan.new(city, []))
+  expect [ceiling.at([0]), ceiling.at([1]), ceiling.at([2])].map(most => most.shortfall)
+    == [5, 9, 11]
 }
 
 // The proofs only say that a ceiling is high enough. One that's too high makes the search slow.

@@ -13,9 +13,15 @@ pub data Assignment { neighborhood: Size, stop: Size, families: Families, trip: 
 // `unserved` has a count for each neighborhood.
 pub data Flow { assignments: List<Assignment>, unserved: List<Families> }
 
-// The solver's evidence that a flow has the least travel: what serving a family is worth, and a
-// toll for each stop, in hundredths of a mile. See optimal.stet.
-pub data Prices { reward: Size, tolls: List<Size> }
+// A way to weigh a flow as one number: each served family earns the reward, less its trip, and each
+// family of shortfall is fined. Amounts are in hundredths of a mile. See optimal.stet.
+pub data Rates { reward: Size, fine: Size, are_trips_free: Bool = false }
+
+// The evidence that no flow earns more at these rates, which is a toll for each stop.
+pub data Prices { rates: Rates, tolls: List<Size> }
+
+// Some of a neighborhood's families: either as many as it's promised, or the rest.
+data Group { neighborhood: Size, families: Int, is_promised: Bool }
 
 // `travel` is the sum of every served family's trip, in hundredths of a mile.
 pub data Score { shortfall: Int = 0, served: Int, travel: i128 }
@@ -85,27 +91,37 @@ pub fn longest_trip(assignments: [Assignment]) -> Miles? {
   assignments.max_by(sent => sent.trip)?.trip
 }
 
-// Serves as many families as the capacities and the trip limit allow, with the least total travel.
-// The assignments are in order of neighborhood, and then of stop.
+// Leaves the least shortfall that the capacities and the trip limit allow, then serves as many
+// families as they allow, with the least total travel. The assignments are in order of
+// neighborhood, and then of stop.
 pub fn assign(city: City, stops: [Stop]) -> Flow { assign_with_prices(city, stops).0 }
 
 pub fn assign_with_prices(city: City, stops: [Stop]) -> (Flow, Prices) {
   homes = city.neighborhoods
+  groups = groups_of(city)
   var offers = stops.map(site => Offer {
     capacity: site.capacity,
-    costs: homes.map(home => trip_cost(geo.trip(home.at, site.at), city.max_trip)),
+    costs: groups.map(
+      group => trip_cost(geo.trip(homes[group.neighborhood].at, site.at), city.max_trip)
+    ),
   })
 
   // Going unserved is one more outlet. Making room for a family takes at most one new trip to each
-  // stop, so this outlet costs more than that, and is only used when there's no other way.
+  // stop, so this outlet costs more than that, and is only used when there's no other way. It costs
+  // a promised family twice as much, which is enough for it to take any other's place.
   penalty = 1 + offers.sum(offer => offer.costs.filter_map(cost => cost).max() else 0)
-  offers.push(Offer { capacity: Int.max_value(), costs: List.filled(homes.size, some(penalty)) })
-  intakes = transport.solve(homes.map(home => Int(home.families)), offers)
+  offers.push(Offer {
+    capacity: Int.max_value(),
+    costs: groups.map(group => some(if group.is_promised { 2 * penalty } else { penalty })),
+  })
+
+  intakes = transport.solve(groups.map(group => group.families), offers)
+  received = intakes.map(intake => by_neighborhood(city, groups, intake.sent))
 
   var assignments = List<Assignment>()
   for neighborhood, home in homes {
     for stop, site in stops {
-      families = intakes[stop].sent[neighborhood]
+      families = received[stop][neighborhood]
       if families == 0 { continue }
       assignments.push(Assignment {
         neighborhood,
@@ -116,9 +132,30 @@ pub fn assign_with_prices(city: City, stops: [Stop]) -> (Flow, Prices) {
     }
   }
 
-  unserved = intakes[stops.size].sent.map(families => Families(families))
   tolls = intakes[..stops.size].map(intake => Size(intake.price))
-  (Flow { assignments, unserved }, Prices { reward: penalty, tolls })
+  prices = Prices { rates: Rates { reward: penalty, fine: penalty }, tolls }
+  (Flow { assignments, unserved: received[stops.size] }, prices)
+}
+
+// The groups are in the order of the neighborhoods' rows, which is what settles ties.
+fn groups_of(city: City) -> List<Group> {
+  var groups = List<Group>()
+  for neighborhood, home in city.neighborhoods {
+    if home.minimum > 0 {
+      groups.push(Group { neighborhood, families: home.minimum, is_promised: true })
+    }
+
+    groups.push(Group { neighborhood, families: home.families - home.minimum, is_promised: false })
+  }
+
+  groups
+}
+
+// Turns a count for each group into one for each neighborhood.
+fn by_neighborhood(city: City, groups: [Group], counts: [Int]) -> List<Families> {
+  var totals = List.filled(city.neighborhoods.size, Families(0))
+  for at, group in groups { totals[group.neighborhood] += counts[at] }
+  totals
 }
 
 fn trip_cost(trip: Miles, limit: Miles) -> Int? {

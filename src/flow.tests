@@ -1,5 +1,5 @@
 import graph
-import ./city { Host }
+import ./city { Host, Neighborhood }
 import ./towns { home, host, promised, random_city }
 
 fn assign_to_hosts(city: City) -> Flow {
@@ -35,18 +35,59 @@ test "a short load goes to the nearest families" {
   expect assign(city, []).unserved == [5, 5]
 }
 
-// Tries every stop, and no stop, for each family in turn.
-fn best_by_trial(city: City, families: [Point], edit room: List<Int>) -> (Int, Int) {
-  family = families.first() else return (0, 0)
-  var best = best_by_trial(city, families[1..], edit room)
+test "a minimum is met before nearer families are served, and no further" {
+  city = City {
+    neighborhoods: [home(1, 5), promised(3, 5, minimum: 3)],
+    hosts: [host(0, 7)],
+    max_trip: 9,
+  }
+
+  expect assign_to_hosts(city).unserved == [1, 2]
+}
+
+test "a promised family takes another's place, however many have to go farther for it" {
+  city = City {
+    neighborhoods: [home(8, 1), promised(4, 1, minimum: 1), promised(0, 1, minimum: 1)],
+    hosts: [host(4, 1), host(8, 1)],
+    max_trip: 4,
+  }
+
+  expect assign_to_hosts(city).unserved == [1, 0, 0]
+}
+
+test "when not all minimums can be met, the nearest are, and a tie goes to the earlier row" {
+  homes: List<Neighborhood> = [3, 2, -2, 1].map(east => promised(east, 9, minimum: 4))
+  city = City { neighborhoods: homes, hosts: [host(0, 9)], max_trip: 9 }
+  expect assign_to_hosts(city).unserved == [9, 5, 8, 5]
+}
+
+// Tries every stop, and no stop, for each family in turn. A family is given by its neighborhood,
+// and `served` counts those of each that have a stop so far.
+fn best_by_trial(
+  city: City,
+  families: [Size],
+  edit room: List<Int>,
+  edit served: List<Int>,
+) -> Score {
+  family = families.first() else {
+    shortfalls =
+      List.filled_by(served.size, at => max(city.neighborhoods[at].minimum - served[at], 0))
+    return Score { shortfall: shortfalls.sum(), served: served.sum(), travel: 0 }
+  }
+
+  var best = best_by_trial(city, families[1..], edit room, edit served)
   for stop, site in city.hosts {
-    trip = geo.trip(family, site.at)
+    trip = geo.trip(city.neighborhoods[family].at, site.at)
     if room[stop] == 0 or trip > city.max_trip { continue }
     room[stop] -= 1
-    (served, travel) = best_by_trial(city, families[1..], edit room)
+    served[family] += 1
+    var found = best_by_trial(city, families[1..], edit room, edit served)
     room[stop] += 1
-    if (served + 1, -travel - trip.units) > (best.0, -best.1) {
-      best = (served + 1, travel + trip.units)
+    served[family] -= 1
+    found.travel += trip.units
+    if (found.shortfall, -found.served, found.travel)
+        < (best.shortfall, -best.served, best.travel) {
+      best = found
     }
   }
 
@@ -55,10 +96,12 @@ fn best_by_trial(city: City, families: [Point], edit room: List<Int>) -> (Int, I
 
 test "no way of assigning the families is better" {
   city = random_city(u64(each(0..500)), max_homes: 4, max_hosts: 3, max_families: 2)
-  families = city.neighborhoods.flat_map(place => List.filled(place.families, place.at))
+  var families = List<Size>()
+  for at, place in city.neighborhoods { families.grow_by(place.families, at) }
   var room = city.hosts.map(site => Int(site.capacity))
-  (served, travel) = best_by_trial(city, families, edit room)
-  expect score(city, assign_to_hosts(city).assignments) == Score { served, travel }
+  var served = List.filled(city.neighborhoods.size, 0)
+  expect score(city, assign_to_hosts(city).assignments)
+    == best_by_trial(city, families, edit room, edit served)
 }
 
 // The same job, done by the library's general solver.
@@ -81,9 +124,12 @@ fn assign_by_network(city: City, stops: [Stop]) -> Flow {
   var edges = routes.map(route => (Int(route.neighborhood), Int(first_stop + route.stop)))
   var capacities = routes.map(route => u32(route.families))
   var costs = routes.map(route => u32(route.trip.units))
+
+  // The solver sends as many as it can, and each family beyond a minimum costs more than any route.
   for neighborhood, home in city.neighborhoods {
-    edges.push((source, neighborhood))
-    capacities.push(u32(home.families))
+    edges += [(source, neighborhood), (source, neighborhood)]
+    capacities += [u32(home.minimum), u32(home.families - home.minimum)]
+    costs += [0, 1_000_000_000]
   }
 
   for stop, site in stops {

@@ -1,37 +1,66 @@
 // Checks that no assignment to the same stops is better than a given one.
 //
-// Suppose that each served family earns a reward, less the cost of its trip, and that each stop
-// charges a toll for each family. No assignment can earn more than the tolls on full stops plus
-// what each family would keep at its best stop, whatever the tolls are. So an assignment that earns
-// that much is the best. (The tolls are a solution of the dual linear program.)
+// Suppose that each served family earns a reward, less the cost of its trip, that each family of
+// shortfall is fined, and that each stop charges a toll for each family. No assignment can earn
+// more than the tolls on full stops plus what each neighborhood would keep at its best stop,
+// whatever the tolls are. So an assignment that earns that much is the best. (The tolls are a
+// solution of the dual linear program.)
 import ./city { City, Neighborhood }
-import ./flow { Assignment, Flow, Prices }
-import ./geo
-import ./rules { are_at_hosts, is_allowed, is_better, served, travel }
+import ./flow { Assignment, Flow, Prices, Rates }
+import ./geo { Miles }
+import ./rules { are_at_hosts, is_allowed, is_better, served, shortfall, travel }
 
 // Wrong prices can only make this false.
 pub fn is_shown_best(city: City, stops: [Size], assigned: Flow, prices: Prices) -> Bool {
   proved require are_at_hosts(city, stops), is_allowed(city, stops, assigned)
   claim if result { rules.is_best(city, stops, assigned) }
 
-  if prices.tolls.size != stops.size { return false }
+  if prices.tolls.size != stops.size or prices.rates.are_trips_free { return false }
   score = flow.score(city, assigned.assignments)
+  earnings = i128(prices.rates.reward) * score.served
+    - i128(prices.rates.fine) * score.shortfall
+    - score.travel
 
-  // If trips are free and the reward is 1, an assignment earns the number that it serves.
-  head_count = Prices { reward: 1, tolls: bottleneck_tolls(city, stops, assigned) }
-  score.served >= most_earned(city, stops, head_count, are_trips_free: true)
-    and i128(prices.reward) * score.served - score.travel
-      >= most_earned(city, stops, prices, are_trips_free: false)
+  // None has less shortfall, and none serves more. So of those that tie, one that earned no more
+  // would have no less travel.
+  (score.shortfall == 0
+      or -score.shortfall >= most_earned(city, stops, shortfall_prices(city, stops, assigned)))
+    and score.served >= most_earned(city, stops, head_count_prices(city, stops, assigned))
+    and earnings >= most_earned(city, stops, prices)
 }
 
-// Puts a toll of 1 on each stop that an unserved family can reach, or that the users of another
-// such stop can. If any of those had room, one more family could be served.
-pub fn bottleneck_tolls(city: City, stops: [Size], assigned: Flow) -> List<Size> {
+// At these prices, an assignment loses its shortfall, and earns nothing.
+pub fn shortfall_prices(city: City, stops: [Size], assigned: Flow) -> Prices {
+  claim result.rates == Rates { reward: 0, fine: 1, are_trips_free: true }
+  claim result.tolls.size == stops.size
+
+  is_left_out = flow.shortfalls(city, assigned.assignments).map(families => families > 0)
+  Prices {
+    rates: Rates { reward: 0, fine: 1, are_trips_free: true },
+    tolls: bottleneck_tolls(city, stops, assigned, is_left_out),
+  }
+}
+
+// At these prices, an assignment earns the number that it serves.
+pub fn head_count_prices(city: City, stops: [Size], assigned: Flow) -> Prices {
+  claim result.rates == Rates { reward: 1, fine: 0, are_trips_free: true }
+  claim result.tolls.size == stops.size
+
+  is_left_out = assigned.unserved.map(families => families > 0)
+  Prices {
+    rates: Rates { reward: 1, fine: 0, are_trips_free: true },
+    tolls: bottleneck_tolls(city, stops, assigned, is_left_out),
+  }
+}
+
+// Puts a toll of 1 on each stop that a neighborhood that's left out can reach, or that the users of
+// another such stop can. If any of those had room, one more of its families could be served.
+fn bottleneck_tolls(city: City, stops: [Size], assigned: Flow, is_left_out: [Bool]) -> List<Size> {
   claim result.size == stops.size
 
   var tolls = List.filled(stops.size, Size(0)), waiting = List<Size>()
-  for home, families in assigned.unserved {
-    if families > 0 { waiting.push(home) }
+  for home in 0..is_left_out.size {
+    if is_left_out[home] { waiting.push(home) }
   }
 
   while waiting.pop() is some(home) {
@@ -48,22 +77,14 @@ pub fn bottleneck_tolls(city: City, stops: [Size], assigned: Flow) -> List<Size>
   tolls
 }
 
-fn most_earned(city: City, stops: [Size], prices: Prices, are_trips_free: Bool) -> i128 {
+fn most_earned(city: City, stops: [Size], prices: Prices) -> i128 {
   proved require are_at_hosts(city, stops), prices.tolls.size == stops.size
   claim every other: Flow {
-    if is_allowed(city, stops, other) {
-      earned(other.assignments, prices.reward, are_trips_free) <= result
-    }
+    if is_allowed(city, stops, other) { earned(city, other.assignments, prices.rates) <= result }
   }
 
-  kept = city.neighborhoods.map(home => most_kept(city, stops, prices, are_trips_free, home))
-  var total = i128(0)
-  for at, home in city.neighborhoods {
-    invariant total == range_list(0, at).sum(i => kept[i] * city.neighborhoods[i].families)
-
-    total += kept[at] * home.families
-  }
-
+  kept = city.neighborhoods.map(home => most_kept(city, stops, prices, home))
+  var total = total_kept(city, kept)
   spec all_kept = total
   for stop, host in stops {
     invariant total
@@ -72,91 +93,59 @@ fn most_earned(city: City, stops: [Size], prices: Prices, are_trips_free: Bool) 
     total += i128(prices.tolls[stop]) * city.hosts[host].capacity
   }
 
-  prove every other: Flow {
-    if is_allowed(city, stops, other) {
-      earned(other.assignments, prices.reward, are_trips_free) <= total
-    }
-  } by {
-    earnings_are_shared(other.assignments, prices, are_trips_free, kept)
-    sum_le(
-      range_list(0, kept.size),
-      i => kept[i] * rules.sent_from(other.assignments, i),
-      i => kept[i] * city.neighborhoods[i].families,
-    )
-    sum_le(
-      range_list(0, stops.size),
-      i => prices.tolls[i] * rules.load(other.assignments, i),
-      i => prices.tolls[i] * city.hosts[stops[i]].capacity,
-    )
-  }
-
   total
 }
 
 // Returns what a family here would keep after the trip and the toll, at the stop where that's most.
-pub fn most_kept(
-  city: City,
-  stops: [Size],
-  prices: Prices,
-  are_trips_free: Bool,
-  home: Neighborhood,
-) -> i128 {
+// It may be a loss, but never more than the fine for leaving the family out.
+pub fn most_kept(city: City, stops: [Size], prices: Prices, home: Neighborhood) -> i128 {
   proved require are_at_hosts(city, stops), prices.tolls.size == stops.size
-  claim result >= 0
+  claim result >= -prices.rates.fine
   claim every stop, host in stops {
     trip = geo.trip(home.at, city.hosts[host].at)
-    if trip <= city.max_trip {
-      result + prices.tolls[stop] >= prices.reward - if are_trips_free { 0 } else { trip.units }
-    }
+    if trip <= city.max_trip { result + prices.tolls[stop] >= pay(prices.rates, trip) }
   }
 
-  var most = i128(0)
+  var most = -i128(prices.rates.fine)
   for stop, host in stops {
     trip = geo.trip(home.at, city.hosts[host].at)
     if trip > city.max_trip { continue }
-    cost = if are_trips_free { 0 } else { trip.units }
-    most = max(most, i128(prices.reward) - cost - prices.tolls[stop])
+    most = max(most, pay(prices.rates, trip) - prices.tolls[stop])
   }
 
   most
 }
 
-pub spec fn earned(assignments: [Assignment], reward: Int, are_trips_free: Bool) -> Int {
-  reward * served(assignments) - if are_trips_free { 0 } else { travel(assignments) }
+// Returns what a family earns by making this trip.
+pub fn pay(rates: Rates, trip: Miles) -> i128 {
+  i128(rates.reward) - if rates.are_trips_free { 0 } else { trip.units }
 }
 
-// If what's kept and the toll cover each family's earnings, they cover the total.
-proof fn earnings_are_shared(
-  assignments: [Assignment],
-  prices: Prices,
-  are_trips_free: Bool,
-  kept: [i128],
-) {
-  require every sent in assignments {
-    sent.neighborhood < kept.size
-      and sent.stop < prices.tolls.size
-      and kept[sent.neighborhood] + prices.tolls[sent.stop]
-        >= prices.reward - if are_trips_free { 0 } else { sent.trip.units }
+// `kept` has what one family keeps, for each neighborhood.
+pub fn total_kept(city: City, kept: [i128]) -> i128 {
+  proved require kept.size == city.neighborhoods.size
+  claim result == range_list(0, kept.size).sum(i => kept_by(city.neighborhoods[i], kept[i]))
+
+  var total = i128(0)
+  for at, home in city.neighborhoods {
+    invariant total == range_list(0, at).sum(i => kept_by(city.neighborhoods[i], kept[i]))
+
+    total += kept[at] * if kept[at] >= 0 { home.families } else { home.minimum }
   }
 
-  claim earned(assignments, prices.reward, are_trips_free)
-    <= range_list(0, kept.size).sum(i => kept[i] * rules.sent_from(assignments, i))
-      + range_list(0, prices.tolls.size).sum(i => prices.tolls[i] * rules.load(assignments, i))
+  total
+}
 
-  if assignments.last() is some(last) {
-    rest = assignments[..assignments.size - 1]
-    earnings_are_shared(rest, prices, are_trips_free, kept)
-    sum_differs_at(
-      range_list(0, kept.size),
-      last.neighborhood,
-      i => kept[i] * rules.sent_from(assignments, i),
-      i => kept[i] * rules.sent_from(rest, i),
-    )
-    sum_differs_at(
-      range_list(0, prices.tolls.size),
-      last.stop,
-      i => prices.tolls[i] * rules.load(assignments, i),
-      i => prices.tolls[i] * rules.load(rest, i),
-    )
-  }
+// The most that a whole neighborhood keeps. Only the families that it's promised have to take a
+// loss.
+pub spec fn kept_by(home: Neighborhood, kept: Int) -> Int {
+  if kept >= 0 { kept * home.families } else { kept * home.minimum }
+}
+
+pub spec fn earned(city: City, assignments: [Assignment], rates: Rates) -> Int {
+  paid(assignments, rates) - rates.fine * shortfall(city, assignments)
+}
+
+spec fn paid(assignments: [Assignment], rates: Rates) -> Int {
+  rates.reward * served(assignments) - if rates.are_trips_free { 0 } else { travel(assignments) }
 }

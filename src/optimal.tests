@@ -1,6 +1,6 @@
 import ./city { Families }
 import ./plan
-import ./towns { home, host, random_city }
+import ./towns { home, host, promised, random_city }
 
 fn solve(city: City, stops: [Size]) -> (Flow, Prices) {
   flow.assign_with_prices(city, plan.sites(city, stops))
@@ -29,8 +29,10 @@ fn accepts_at_any_price(city: City, assignments: [Assignment], unserved: [Famili
   for reward in 0..=900 by 100 {
     for first in 0..=900 by 100 {
       for second in 0..=900 by 100 {
-        prices = Prices { reward, tolls: [first, second] }
-        if is_shown_best(city, [0, 1], assigned, prices) { return true }
+        for fine in 0..=900 by 100 {
+          prices = Prices { rates: Rates { reward, fine }, tolls: [first, second] }
+          if is_shown_best(city, [0, 1], assigned, prices) { return true }
+        }
       }
     }
   }
@@ -65,4 +67,20 @@ test "a flow is refused if two families could trade stops and travel less" {
   crossed = [Assignment { ..west, stop: 1, trip: 1 }, Assignment { ..east, stop: 0, trip: 1 }]
   expect accepts_at_any_price(city, [west, east], [0, 0])
   expect not accepts_at_any_price(city, crossed, [0, 0])
+}
+
+test "a flow is refused if it leaves a shortfall that it needn't, or travels to pass a minimum" {
+  city = City {
+    neighborhoods: [home(0, 5), promised(2, 5, minimum: 2)],
+    hosts: [host(0, 5), host(30, 5)],
+    max_trip: 3,
+  }
+
+  far = each(1..=3)
+  sent = [
+    Assignment { neighborhood: 0, stop: 0, families: 5 - far, trip: 0 },
+    Assignment { neighborhood: 1, stop: 0, families: far, trip: 2 },
+  ]
+
+  expect accepts_at_any_price(city, sent, [Families(far), Families(5 - far)]) == (far == 2)
 }

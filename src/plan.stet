@@ -18,7 +18,7 @@ pub type Plan {
   claim rules.is_allowed(@city, @stops, @flow)
   claim rules.is_best(@city, @stops, @flow)
   claim every sent in @flow.assignments { sent.families > 0 }
-  claim @prices.tolls.size == @stops.size
+  claim @prices.tolls.size == @stops.size and not @prices.rates.are_trips_free
 
 pub fn sites(city: City, stops: [Size]) -> List<Stop> {
   stops.map(host => Stop { at: city.hosts[host].at, capacity: city.hosts[host].capacity })

@@ -145,7 +145,7 @@ fn every_choice(city: City, count: Size) -> List<List<Size>> {
 }
 
 fn best_of_every_choice(city: City, count: Size) -> Score {
-  var best = Score { served: 0, travel: 0 }
+  var best = score_at(city, [])
   for stops in every_choice(city, count) {
     score = score_at(city, stops)
     if score.beats(best) { best = score }

@@ -1,4 +1,5 @@
 // Small cities for tests. They lie on the equator, where a mile east is as wide as a mile north.
+// A test that draws a city runs twice: with no minimums, and then with some.
 import random
 import ./city { City, Families, Host, Neighborhood }
 import ./geo { Miles, Point }
@@ -24,7 +25,7 @@ pub fn host(east: Int, capacity: Families, north: Int = 0, is_pinned: Bool = fal
 // Loads and trips are short and no host is pinned, which often traps a local search.
 pub fn tight_city(seed: u64, home_count: Size, host_count: Size) -> City {
   var rng = random.new(seed)
-  City {
+  city = City {
     neighborhoods: List.filled_by(
       home_count,
       _ => home(rng.below(12), rng.below(60), rng.below(12)),
@@ -35,6 +36,8 @@ pub fn tight_city(seed: u64, home_count: Size, host_count: Size) -> City {
     ),
     max_trip: 5,
   }
+
+  if each(false, true) { with_minimums(city, seed) } else { city }
 }
 
 // Places are on a small grid, so ties are common, as are empty neighborhoods and full stops.
@@ -49,6 +52,20 @@ pub fn random_city(seed: u64, max_homes: Size, max_hosts: Size, max_families: Si
   max_capacity = 2 + 2 * max_families * city.neighborhoods.size / host_count
   for _ in 0..host_count {
     city.hosts.push(host(rng.below(8), rng.below(max_capacity), rng.below(8), rng.below(6) == 0))
+  }
+
+  if each(false, true) { with_minimums(city, seed) } else { city }
+}
+
+// Gives most of the neighborhoods a minimum, which for some is all of their families.
+fn with_minimums(take city: City, seed: u64) -> City {
+  var rng = random.new(~seed)
+  for edit place in city.neighborhoods {
+    place.minimum = match rng.below(6) {
+      0 | 1 => 0
+      2 => place.families
+      else => rng.below(place.families + 1)
+    }
   }
 
   city
