@@ -13,3 +13,9 @@ pub data Host { name: Text, at: Point, capacity: Families, is_pinned: Bool }
 pub data City { neighborhoods: List<Neighborhood>, hosts: List<Host>, max_trip: Miles }
 
 pub fn City.pinned_count(self) -> Size { @hosts.count(host => host.is_pinned) }
+
+pub fn City.has_minimums(self) -> Bool { @neighborhoods.any(home => home.minimum > 0) }
+
+pub fn City.without_minimums(self) -> City {
+  City { ..self, neighborhoods: @neighborhoods.map(home => Neighborhood { ..home, minimum: 0 }) }
+}

@@ -75,8 +75,8 @@ fn choose_plans(city: City, stops: StopCount, extra: ExtraCount) -> List<Plan> {
   // Each is the plan that a search for just that many stops ends with.
   claim if succeeds {
     every added, found in result {
-      if search.plans_up_to(city, stops + added) returns asked {
-        identical(found, asked[asked.size - 1])
+      if search.outcomes_up_to(city, stops + added) returns asked {
+        identical(found, asked[asked.size - 1].chosen)
       }
     }
   }
@@ -93,10 +93,10 @@ fn choose_plans(city: City, stops: StopCount, extra: ExtraCount) -> List<Plan> {
   }
 
   most = stops + min(extra, city.hosts.size - stops)
-  plans = search.plans_up_to(city, most)
+  plans = search.outcomes_up_to(city, most).map(found => found.chosen)
   prove every count in stops..=most {
-    if search.plans_up_to(city, count) returns asked {
-      identical(plans[count - pinned], asked[count - pinned])
+    if search.outcomes_up_to(city, count) returns asked {
+      identical(plans[count - pinned], asked[count - pinned].chosen)
     }
   } by {
     search.priced_is_as_asked(city, most, count, count - pinned)

@@ -22,6 +22,16 @@ pub spec fn keeps_pins(city: City, stops: [Size]) -> Bool {
   }
 }
 
+pub spec fn differs_only_in_minimums(a: City, b: City) -> Bool {
+  a.hosts == b.hosts
+    and a.max_trip == b.max_trip
+    and a.neighborhoods.size == b.neighborhoods.size
+    and every at, home in a.neighborhoods {
+      other = b.neighborhoods[at]
+      home.name == other.name and home.at == other.at and home.families == other.families
+    }
+}
+
 // The families are assigned to these stops in a way that's allowed, though it may be a poor one.
 pub spec fn is_allowed(city: City, stops: [Size], assigned: Flow) -> Bool {
   trips_are_within_limit(city, stops, assigned)

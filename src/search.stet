@@ -8,45 +8,44 @@ import ./plan { Plan }
 import ./relocate { relocate }
 import ./rules { is_better }
 
-// Returns a plan for each number of stops, from just the pinned ones up to `most`.
-pub fn plans_up_to(city: City, most: Size) -> List<Plan> {
+// The plan for some number of stops, and the one that the same search finds with no minimums.
+pub data Outcome { chosen: Plan, without: Plan }
+
+// Returns an outcome for each number of stops, from just the pinned ones up to `most`.
+pub fn outcomes_up_to(city: City, most: Size) -> List<Outcome> {
   require city.pinned_count() <= most <= city.hosts.size
   claim result.size == most - city.pinned_count() + 1
-  claim every added, found in result {
-    found.city == Frozen.of(city) and found.stops.size == city.pinned_count() + added
-  }
+  claim every added, found in result { is_sound(city, city.pinned_count() + added, found) }
 
   // Each grows out of the one before, and is never worse.
-  claim identical(result[0], only_pinned(city))
-  claim every next in 1..result.size { identical(result[next], grow(result[next - 1])) }
+  claim identical(result[0], first_outcome(city))
+  claim every next in 1..result.size { identical(result[next], next_outcome(result[next - 1])) }
   claim every next in 1..result.size {
-    not is_better(city, result[next - 1].flow, result[next].flow)
+    not is_better(city, result[next - 1].chosen.flow, result[next].chosen.flow)
   }
 
-  claim every found in result {
-    if rules.has_few_choices(city, found.stops.size) {
-      rules.is_best_of_all(city, found.stops.size, found.flow)
-    }
-  }
-
-  var plans: List<Plan> = [only_pinned(city)]
-  proof exhaustive.pins_alone_are_best(plans[0])
+  var outcomes: List<Outcome> = [first_outcome(city)]
   for last in 0..most - city.pinned_count() {
-    invariant plans.size == last + 1
-    invariant every added, found in plans {
-      found.city == Frozen.of(city) and found.stops.size == city.pinned_count() + added
-    }
+    invariant outcomes.size == last + 1
+    invariant every added, found in outcomes { is_sound(city, city.pinned_count() + added, found) }
 
-    invariant every found in plans {
-      if rules.has_few_choices(city, found.stops.size) {
-        rules.is_best_of_all(city, found.stops.size, found.flow)
-      }
-    }
-
-    plans.push(grow(plans[last]))
+    outcomes.push(next_outcome(outcomes[last]))
   }
 
-  plans
+  outcomes
+}
+
+// Both plans have `count` stops. The chosen one is no worse than the other, and is the best of all
+// if there are few choices.
+pub spec fn is_sound(city: City, count: Int, found: Outcome) -> Bool {
+  found.chosen.city == Frozen.of(city)
+    and rules.differs_only_in_minimums(city, found.without.city)
+    and found.chosen.stops.size == count
+    and found.without.stops.size == count
+    and not is_better(city, found.without.flow, found.chosen.flow)
+    and if rules.has_few_choices(city, count) {
+      rules.is_best_of_all(city, count, found.chosen.flow)
+    }
 }
 
 // The plan that's priced for an extra stop is the one that asking for that many stops gives,
@@ -54,17 +53,49 @@ pub fn plans_up_to(city: City, most: Size) -> List<Plan> {
 pub proof fn priced_is_as_asked(city: City, most: Size, other_most: Size, added: Size) {
   require city.pinned_count() + added <= most <= city.hosts.size
   require city.pinned_count() + added <= other_most <= city.hosts.size
-  claim if plans_up_to(city, most) returns priced and plans_up_to(city, other_most) returns asked {
+  claim if outcomes_up_to(city, most) returns priced
+      and outcomes_up_to(city, other_most) returns asked {
     identical(priced[added], asked[added])
   }
 
   if added > 0 { priced_is_as_asked(city, most, other_most, added - 1) }
 }
 
+fn first_outcome(city: City) -> Outcome {
+  claim is_sound(city, city.pinned_count(), result)
+
+  chosen = only_pinned(city)
+  proof exhaustive.pins_alone_are_best(chosen)
+  Outcome {
+    chosen,
+    without: if city.has_minimums() { only_pinned(city.without_minimums()) } else { chosen },
+  }
+}
+
+fn next_outcome(before: Outcome) -> Outcome {
+  spec count = before.chosen.stops.size
+  proved require is_sound(before.chosen.city, count, before)
+  claim is_sound(before.chosen.city, count + 1, result)
+  claim not is_better(before.chosen.city, before.chosen.flow, result.chosen.flow)
+
+  city = before.chosen.city
+  if not city.has_minimums() {
+    chosen = grow(before.chosen)
+    return Outcome { chosen, without: chosen }
+  }
+
+  // A local search that follows the minimums can miss the hosts that one without them finds.
+  without = grow(before.without)
+  Outcome { chosen: grow(before.chosen, Plan.new(city, without.stops)), without }
+}
+
 fn only_pinned(city: City) -> Plan { Plan.new(Frozen.of(city), plan.pinned_hosts(city)) }
 
-// Adds one stop, and lets the others move to make the most of it.
-fn grow(start: Plan) -> Plan {
+// Adds one stop, and lets the others move to make the most of it. `rival` is a plan that was found
+// some other way.
+fn grow(start: Plan, rival: Plan? = none) -> Plan {
+  proved require is_rival(start, rival)
+  claim if rival is some(other) { not is_better(start.city, other.flow, result.flow) }
   claim result.city == start.city and result.stops.size == start.stops.size + 1
   claim not is_better(start.city, start.flow, result.flow)
 
@@ -82,7 +113,7 @@ fn grow(start: Plan) -> Plan {
       and exhaustive.is_unrivaled(result, start.stops)
   }
 
-  found = grow_locally(start)
+  found = grow_locally(start, rival)
   grown = exhaustive.improve(found, start.stops)
   prove not is_better(start.city, add_best_host(start).flow, found.flow)
   proof closing_fewest_pays_off(start, grown)
@@ -90,7 +121,9 @@ fn grow(start: Plan) -> Plan {
 }
 
 // Adds one stop by medians and swaps.
-fn grow_locally(start: Plan) -> Plan {
+fn grow_locally(start: Plan, rival: Plan? = none) -> Plan {
+  proved require is_rival(start, rival)
+  claim if rival is some(other) { not is_better(start.city, other.flow, result.flow) }
   claim result.city == start.city and result.stops.size == start.stops.size + 1
   claim not is_better(start.city, start.flow, result.flow)
   claim not is_better(start.city, swap_hosts(relocate(add_best_host(start))).flow, result.flow)
@@ -100,11 +133,18 @@ fn grow_locally(start: Plan) -> Plan {
 
   added = add_best_host(start)
   var grown = rearrange(added)
+  if rival is some(other) and other.beats(grown) { grown = swap_hosts(other) }
 
   // Each round makes the plan better or closes one host fewer, so this ends.
   while undo_needless_move(start, grown) is some(undone) { grown = swap_hosts(undone) }
 
   grown
+}
+
+spec fn is_rival(start: Plan, rival: Plan?) -> Bool {
+  if rival is some(other) {
+    other.city == start.city and other.stops.size == start.stops.size + 1
+  }
 }
 
 // Putting a stop that `after` opens back at a host that it closes would be worse, however the

@@ -5,6 +5,10 @@ fn score_at(city: City, stops: [Size]) -> Score {
   flow.score(city, flow.assign(city, plan.sites(city, stops)).assignments)
 }
 
+fn plans_up_to(city: City, most: Size) -> List<Plan> {
+  outcomes_up_to(city, most).map(found => found.chosen)
+}
+
 // The plans as they would be if there were too many choices to consider them all.
 fn local_plans_up_to(city: City, most: Size) -> List<Plan> {
   var plans: List<Plan> = [only_pinned(city)]
@@ -187,12 +191,16 @@ test "no choice is better, or as good with fewer hosts closed" (seed: u64) {
 // Of 17 hosts, there are too many ways to choose 8 or 9, but not 7 or 10.
 test "across the limit and back, an extra stop is as priced, and moves nothing without a gain" {
   city = towns.tight_city(u64(each(0..3)), home_count: 30, host_count: 17)
-  plans = plans_up_to(city, 10)
+  outcomes = outcomes_up_to(city, 10)
+  plans = outcomes.map(found => found.chosen)
   expect plans_up_to(city, 8) == plans[..9]
   for count in 7..=10 {
     (before, after) = (plans[count - 1], plans[count])
     expect not before.beats(after)
-    if count is 8 | 9 { expect after == grow_locally(before) }
+    if count is 8 | 9 {
+      expect after == grow_locally(before, Plan.new(after.city, outcomes[count].without.stops))
+    }
+
     for closed in before.stops.filter(open => not after.stops.has(open)) {
       expect after.beats(add_best_host(before))
       for stop, opened in after.stops {
@@ -200,4 +208,26 @@ test "across the limit and back, an extra stop is as priced, and moves nothing w
       }
     }
   }
+}
+
+test "the plan without minimums is the one that a city with none gets" (seed: u64) {
+  city = random_city(seed, max_homes: 10, max_hosts: 6, max_families: 30)
+  var plain = copy city
+  for edit place in plain.neighborhoods { place.minimum = 0 }
+  expect outcomes_up_to(city, city.hosts.size).map(found => found.without)
+    == plans_up_to(plain, city.hosts.size)
+}
+
+// Of 52 hosts, there are too many ways to choose 3.
+test "beyond the limit, a plan is never worse than the one without minimums" {
+  city = towns.tight_city(u64(each(0..30)), home_count: 12, host_count: 52)
+  for found in outcomes_up_to(city, 4) {
+    expect not flow.score(city, found.without.flow.assignments).beats(found.chosen.score())
+  }
+}
+
+test "the hosts that are found without minimums are taken up where the local search misses them" {
+  city = towns.tight_city(1, home_count: 12, host_count: 52)
+  found = outcomes_up_to(city, 3)
+  expect found[3].chosen.beats(grow(found[2].chosen)) == city.has_minimums()
 }
