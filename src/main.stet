@@ -5,10 +5,9 @@ import system
 import ./city { City, Families }
 import ./geo { Miles }
 import ./input
-import ./plan { Plan }
 import ./report
 import ./rules
-import ./search
+import ./search { Outcome }
 
 type StopCount = Int where it >= 1, "has to be at least 1"
 type ExtraCount = Int where it >= 0, "can't be negative"
@@ -52,14 +51,14 @@ fn read_city(options: Options) -> City {
   }
 }
 
-// Returns the plan that was asked for, and then one for each extra stop, as far as the hosts go.
-fn choose_plans(city: City, stops: StopCount, extra: ExtraCount) -> List<Plan> {
+// Returns the outcome that was asked for, and then one for each extra stop, as far as the hosts go.
+fn choose_plans(city: City, stops: StopCount, extra: ExtraCount) -> List<Outcome> {
   claim succeeds == (city.pinned_count() <= stops <= city.hosts.size)
   claim if succeeds {
     result.size == 1 + min(extra, city.hosts.size - stops)
-      and report.are_successive(result)
+      and report.are_successive(result.map(found => found.chosen))
       and every added, found in result {
-        found.city == Frozen.of(city) and found.stops.size == stops + added
+        found.chosen.city == Frozen.of(city) and found.chosen.stops.size == stops + added
       }
   }
 
@@ -67,17 +66,24 @@ fn choose_plans(city: City, stops: StopCount, extra: ExtraCount) -> List<Plan> {
   claim if succeeds {
     every added, found in result {
       if rules.has_few_choices(city, stops + added) {
-        rules.is_best_of_all(city, stops + added, found.flow)
+        rules.is_best_of_all(city, stops + added, found.chosen.flow)
       }
     }
   }
 
-  // Each is the plan that a search for just that many stops ends with.
+  // Each is what a search for just that many stops ends with.
   claim if succeeds {
     every added, found in result {
       if search.outcomes_up_to(city, stops + added) returns asked {
-        identical(found, asked[asked.size - 1].chosen)
+        identical(found, asked[asked.size - 1])
       }
+    }
+  }
+
+  // However many ways there are, none is worse than the plan without minimums.
+  claim if succeeds {
+    every found in result {
+      not rules.is_better(city, found.without.flow, found.chosen.flow)
     }
   }
 
@@ -93,35 +99,42 @@ fn choose_plans(city: City, stops: StopCount, extra: ExtraCount) -> List<Plan> {
   }
 
   most = stops + min(extra, city.hosts.size - stops)
-  plans = search.outcomes_up_to(city, most).map(found => found.chosen)
+  outcomes = search.outcomes_up_to(city, most)
   prove every count in stops..=most {
     if search.outcomes_up_to(city, count) returns asked {
-      identical(plans[count - pinned], asked[count - pinned].chosen)
+      identical(outcomes[count - pinned], asked[count - pinned])
     }
   } by {
     search.priced_is_as_asked(city, most, count, count - pinned)
   }
 
-  copy plans[stops - pinned..]
+  copy outcomes[stops - pinned..]
 }
 
-fn whole_report(plans: [Plan], extra: ExtraCount) -> Text {
-  proved require plans.size > 0, report.are_successive(plans)
-  claim if extra == 0 { result == report.describe(plans[0]) }
+fn whole_report(outcomes: [Outcome], extra: ExtraCount) -> Text {
+  proved require outcomes.size > 0, report.are_successive(outcomes.map(found => found.chosen))
+  spec start = report.describe(outcomes[0].chosen)
+    + report.cost_of_minimums(outcomes[0].chosen, outcomes[0].without)
+  claim if extra == 0 { result == start }
   claim if extra > 0 {
-    result == report.describe(plans[0]) + "\n" + report.gains(plans)
+    result == start + "\n" + report.gains(outcomes.map(found => found.chosen))
   }
 
-  text = report.describe(plans[0])
-  if extra == 0 { text } else { text + "\n" + report.gains(plans) }
+  asked = outcomes[0]
+  text = report.describe(asked.chosen) + report.cost_of_minimums(asked.chosen, asked.without)
+  if extra == 0 {
+    text
+  } else {
+    text + "\n" + report.gains(outcomes.map(found => found.chosen))
+  }
 }
 
 fn main() -> u8 {
   // Apart from --help, a run that exits with 0 has printed its plans' report, and nothing else.
   claim if result == 0 {
     (cli.read<Options> failed _ and cli.report returned 0)
-      or any choose_plans(_, _, extra) returned plans {
-        io.printed() == whole_report(plans, extra).bytes
+      or any choose_plans(_, _, extra) returned outcomes {
+        io.printed() == whole_report(outcomes, extra).bytes
       }
   }
 
@@ -135,11 +148,11 @@ fn main() -> u8 {
   }
 
   options = cli.read<Options>("stops") catch e { return cli.report(e) }
-  plans = choose_plans(read_city(options), options.stops, options.extra) catch e {
+  outcomes = choose_plans(read_city(options), options.stops, options.extra) catch e {
     return io.report(2, "stops: {system.unquoted_line(e.message)}")
   }
 
-  text = whole_report(plans, options.extra)
+  text = whole_report(outcomes, options.extra)
   io.with_stdout(add => add(text)) catch e {
     return io.report(3, "stops: the output is incomplete: {e}")
   }

@@ -1,7 +1,7 @@
 // Words a plan for the staff. They compare reports from week to week, so stops are listed in the
 // order of their hosts' rows, whatever order the search left them in.
 import unicode
-import ./city { Neighborhood }
+import ./city { City, Neighborhood }
 import ./flow { Assignment, Score }
 import ./geo
 import ./plan { Plan }
@@ -27,11 +27,13 @@ pub fn describe(chosen: Plan) -> Text {
       + further_section(stops(chosen))
       + further_section(assignments(chosen))
       + further_section(unserved(chosen))
+      + further_section(short_of_minimums(chosen))
 
   var text = summary(chosen).text()
   text += further_section(stops(chosen))
   text += further_section(assignments(chosen))
   text += further_section(unserved(chosen))
+  text += further_section(short_of_minimums(chosen))
   text
 }
 
@@ -45,25 +47,37 @@ fn further_section(section: Table) -> Text {
 fn summary(chosen: Plan) -> Table {
   spec served = rules.served(chosen.flow.assignments)
   spec families = chosen.city.neighborhoods.sum(home => home.families)
-  claim result.rows.size == 5
+  spec extra = if chosen.city.has_minimums() { 1 } else { 0 }
+  claim result.rows.size == 5 + extra
   claim result.rows[0] == ["Families served", decimal_with_commas(served)]
   claim result.rows[1] == ["Families unserved", decimal_with_commas(families - served)]
-  claim result.rows[2] == ["Average trip", average_trip(chosen.flow.assignments)]
-  claim result.rows[3] == ["Longest trip", longest_trip(chosen.flow.assignments)]
-  claim result.rows[4] == ["Trip limit", "{chosen.city.max_trip}"]
+  claim if chosen.city.has_minimums() {
+    result.rows[2]
+      == ["Shortfall", decimal_with_commas(rules.shortfall(chosen.city, chosen.flow.assignments))]
+  }
+
+  claim result.rows[2 + extra] == ["Average trip", average_trip(chosen.flow.assignments)]
+  claim result.rows[3 + extra] == ["Longest trip", longest_trip(chosen.flow.assignments)]
+  claim result.rows[4 + extra] == ["Trip limit", "{chosen.city.max_trip}"]
 
   sent = chosen.flow.assignments
+  var rows: List<List<Text>> = [
+    ["Families served", chosen.score().served.with_commas()],
+    ["Families unserved", chosen.unserved().with_commas()],
+    ["Average trip", average_trip(sent)],
+    ["Longest trip", longest_trip(sent)],
+    ["Trip limit", "{chosen.city.max_trip}"],
+  ]
+
+  if chosen.city.has_minimums() {
+    rows.insert(2, ["Shortfall", chosen.score().shortfall.with_commas()])
+  }
+
   Table {
     title: "Plan for {chosen.stops.size.with_noun("stop")} (trips are in miles, one way)",
     header: [],
     alignments: [:left, :right],
-    rows: [
-      ["Families served", chosen.score().served.with_commas()],
-      ["Families unserved", chosen.unserved().with_commas()],
-      ["Average trip", average_trip(sent)],
-      ["Longest trip", longest_trip(sent)],
-      ["Trip limit", "{chosen.city.max_trip}"],
-    ],
+    rows,
   }
 }
 
@@ -187,6 +201,77 @@ fn obstacle(chosen: Plan, home: Neighborhood) -> Obstacle {
   if in_reach.has(true) { :no_stop_in_reach } else { :no_host_in_reach }
 }
 
+fn short_of_minimums(chosen: Plan) -> Table {
+  spec short = range_list(0, chosen.city.neighborhoods.size)
+    .filter(home => rules.shortfall_at(chosen.city, chosen.flow.assignments, home) > 0)
+  claim result.rows.size == short.size
+  claim every position, home in short { result.rows[position] == shortfall_row(chosen, home) }
+
+  var listed = List<Size>()
+  for home, families in flow.shortfalls(chosen.city, chosen.flow.assignments) {
+    invariant listed == range_list(0, home)
+      .filter(earlier => rules.shortfall_at(chosen.city, chosen.flow.assignments, earlier) > 0)
+
+    if families > 0 { listed.push(home) }
+  }
+
+  Table {
+    title: "Short of their minimums",
+    header: ["Neighborhood", "Minimum", "Served", "Shortfall"],
+    alignments: [:left, :right, :right, :right],
+    rows: listed.map(home => shortfall_row(chosen, home)),
+  }
+}
+
+fn shortfall_row(chosen: Plan, neighborhood: Size) -> List<Text> {
+  require neighborhood < chosen.city.neighborhoods.size
+  spec listed = chosen.city.neighborhoods[neighborhood]
+  spec sent = rules.sent_from(chosen.flow.assignments, neighborhood)
+  claim result == [
+    listed.name,
+    decimal_with_commas(listed.minimum),
+    decimal_with_commas(sent),
+    decimal_with_commas(listed.minimum - sent),
+  ]
+
+  home = chosen.city.neighborhoods[neighborhood]
+  served = home.families - chosen.flow.unserved[neighborhood]
+  [
+    home.name,
+    home.minimum.with_commas(),
+    served.with_commas(),
+    (home.minimum - served).with_commas(),
+  ]
+}
+
+// Compares the plan with the one for no minimums. It's empty if those are the same thing.
+pub fn cost_of_minimums(chosen: Plan, without: Plan) -> Text {
+  claim if chosen.city.has_minimums() {
+    result == "\n" + with_and_without(chosen, without).text()
+  } else {
+    result.is_empty()
+  }
+
+  if chosen.city.has_minimums() { further_section(with_and_without(chosen, without)) } else { "" }
+}
+
+fn with_and_without(chosen: Plan, without: Plan) -> Table {
+  claim result.rows == [
+    comparison_row("With", chosen, chosen.city),
+    comparison_row("Without", without, chosen.city),
+  ]
+
+  Table {
+    title: "Cost of the minimums",
+    header: comparison_header("Minimums", chosen.city),
+    alignments: [:left, :right, :right, :right, :right, :right, :right],
+    rows: [
+      comparison_row("With", chosen, chosen.city),
+      comparison_row("Without", without, chosen.city),
+    ],
+  }
+}
+
 // Each plan is for the same city as the one before, has one more stop, and is no worse.
 pub spec fn are_successive(plans: [Plan]) -> Bool {
   every next in 1..plans.size {
@@ -206,34 +291,54 @@ pub fn gains(plans: [Plan]) -> Text {
 }
 
 fn comparison(plans: [Plan]) -> Table {
+  require plans.size > 0
   claim result.rows.size == plans.size
-  claim every position, option in plans { result.rows[position] == comparison_row(option) }
+  claim every position, option in plans {
+    result.rows[position] == comparison_row("{option.stops.size}", option, option.city)
+  }
 
+  header = comparison_header("Stops", plans[0].city)
   Table {
     title: "Gain from each extra stop",
-    header: ["Stops", "Served", "Unserved", "Average", "Longest", "Total miles"],
-    alignments: List.filled(6, :right),
-    rows: plans.map(option => comparison_row(option)),
+    alignments: List.filled(header.size, :right),
+    header,
+    rows: plans.map(option => comparison_row("{option.stops.size}", option, option.city)),
   }
 }
 
-fn comparison_row(option: Plan) -> List<Text> {
+fn comparison_header(label: Str, city: City) -> List<Text> {
+  var header: List<Text> = [label, "Served", "Unserved", "Average", "Longest", "Total miles"]
+  if city.has_minimums() { header.insert(3, "Shortfall") }
+  header
+}
+
+// The shortfall is measured against the minimums of `promised`, which the plan may have ignored.
+fn comparison_row(label: Str, option: Plan, promised: City) -> List<Text> {
   spec sent = option.flow.assignments
   spec families = option.city.neighborhoods.sum(home => home.families)
-  claim result.size == 6 and result[0] == "{option.stops.size}"
+  spec extra = if promised.has_minimums() { 1 } else { 0 }
+  claim result.size == 6 + extra and result[0] == label
   claim result[1] == decimal_with_commas(rules.served(sent))
   claim result[2] == decimal_with_commas(families - rules.served(sent))
-  claim result[3] == average_trip(sent) and result[4] == longest_trip(sent)
-  claim result[5] == miles(flow.total_travel(sent))
+  claim if promised.has_minimums() {
+    result[3] == decimal_with_commas(rules.shortfall(promised, sent))
+  }
 
-  [
-    "{option.stops.size}",
-    option.score().served.with_commas(),
+  claim result[3 + extra] == average_trip(sent) and result[4 + extra] == longest_trip(sent)
+  claim result[5 + extra] == miles(flow.total_travel(sent))
+
+  score = flow.score(promised, option.flow.assignments)
+  var row: List<Text> = [
+    label,
+    score.served.with_commas(),
     option.unserved().with_commas(),
     average_trip(option.flow.assignments),
     longest_trip(option.flow.assignments),
-    miles(option.score().travel),
+    miles(score.travel),
   ]
+
+  if promised.has_minimums() { row.insert(3, score.shortfall.with_commas()) }
+  row
 }
 
 // Returns the remark on each extra stop, and then says if there can be no more.
@@ -288,12 +393,20 @@ fn change(verb: Str, option: Plan, host: Size) -> Text {
   "    " + unicode.format_table([["{verb} {option.city.hosts[host].name}"]], [])
 }
 
-// Newly served families travel too, so a better plan can have more miles in all.
+// Newly served families travel too, so a better plan can have more miles in all. One that cuts the
+// shortfall may even serve fewer.
 fn gain(before: Score, after: Score) -> Text {
+  spec cut = before.shortfall - after.shortfall
   spec more = after.served - before.served
   claim (result == "gains nothing") == (after == before)
-  claim if more > 0 {
+  claim if cut == 0 and more > 0 {
     result.starts_with("serves " + decimal_with_commas(more) + " more famil")
+  }
+
+  claim if cut > 0 {
+    result.starts_with(
+      "cuts the shortfall by " + decimal_with_commas(cut) + ", " + change_in_served(before, after)
+    )
   }
 
   claim if after.travel < before.travel {
@@ -305,11 +418,11 @@ fn gain(before: Score, after: Score) -> Text {
   }
 
   // A figure that stays the same isn't said to change.
-  claim if more == 0 and after != before {
+  claim if cut == 0 and more == 0 and after != before {
     result.starts_with("saves ") or result.starts_with("adds ")
   }
 
-  claim if more > 0 and after.travel == before.travel {
+  claim if (cut > 0 or more > 0) and after.travel == before.travel {
     result.ends_with("saves {miles(0)} miles of travel")
   }
 
@@ -320,11 +433,37 @@ fn gain(before: Score, after: Score) -> Text {
     "adds {miles(-saved)} miles of travel"
   }
 
+  if after.shortfall != before.shortfall {
+    return "cuts the shortfall by {(before.shortfall - after.shortfall).with_commas()}, "
+      + "{change_in_served(before, after)}, and {travel}"
+  }
+
   if after.served == before.served {
     return if saved == 0 { "gains nothing" } else { travel }
   }
 
-  "serves {(after.served - before.served).with_noun("more family", "more families")}, and {travel}"
+  "{change_in_served(before, after)}, and {travel}"
+}
+
+fn change_in_served(before: Score, after: Score) -> Text {
+  spec more = after.served - before.served
+  claim if more > 0 {
+    result.starts_with("serves " + decimal_with_commas(more) + " more famil")
+  }
+
+  claim if more < 0 {
+    result.starts_with("serves " + decimal_with_commas(-more) + " fewer famil")
+  }
+
+  claim if more == 0 { result == "serves as many families" }
+
+  if after.served > before.served {
+    "serves {(after.served - before.served).with_noun("more family", "more families")}"
+  } else if after.served < before.served {
+    "serves {(before.served - after.served).with_noun("fewer family", "fewer families")}"
+  } else {
+    "serves as many families"
+  }
 }
 
 fn average_trip(sent: [Assignment]) -> Text {

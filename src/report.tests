@@ -1,5 +1,4 @@
-import ./city { City }
-import ./towns { home, host }
+import ./towns { home, host, promised }
 
 test "a plan lists its stops, its assignments, and why each family is unserved" {
   city = City {
@@ -127,4 +126,62 @@ test "the hosts that change are listed when only the number served does" {
 test "miles have two decimal places, and commas" (hundredths: u64) {
   expect miles(hundredths)
     == "{Int(hundredths / 100).with_commas()}.{hundredths / 10 % 10}{hundredths % 10}"
+}
+
+test "a plan with minimums shows its shortfall, who is short, and what the minimums cost" {
+  city = City {
+    neighborhoods: [promised(30, 1500, minimum: 1200), home(0, 50), promised(2, 90, minimum: 70)],
+    hosts: [host(0, 60)],
+    max_trip: 2,
+  }
+
+  chosen = Plan.new(Frozen.of(city), [0])
+  without = Plan.new(Frozen.of(city.without_minimums()), [0])
+  expect summary(chosen).rows[2] == ["Shortfall", "1,210"]
+  expect further_section(short_of_minimums(chosen)) + cost_of_minimums(chosen, without) == """
+
+    Short of their minimums
+      Neighborhood  Minimum  Served  Shortfall
+      home 30 0       1,200       0      1,200
+      home 2 0           70      60         10
+
+    Cost of the minimums
+      Minimums  Served  Unserved  Shortfall  Average  Longest  Total miles
+      With          60     1,580      1,210     2.00     2.00       120.00
+      Without       60     1,580      1,260     0.33     2.00        20.00
+
+    """
+
+  expect cost_of_minimums(without, without) == ""
+}
+
+test "a stop that cuts the shortfall says what it does to the number served" {
+  (served, middle) = each(
+    (0, "2,000 fewer families"),
+    (1999, "1 fewer family"),
+    (2000, "as many families"),
+    (2001, "1 more family"),
+    (2040, "40 more families"),
+  )
+
+  (travel, end) = each((99, "saves 0.01"), (100, "saves 0.00"), (101, "adds 0.01"))
+  before = Score { shortfall: 1500, served: 2000, travel: 100 }
+  expect gain(before, Score { shortfall: 300, served, travel })
+    == "cuts the shortfall by 1,200, serves {middle}, and {end} miles of travel"
+}
+
+test "a stop that only cuts the shortfall lists its hosts" {
+  city = Frozen.of(City {
+    neighborhoods: [home(0, 3), promised(10, 3, minimum: 3)],
+    hosts: [host(0, 9), host(10, 9), host(20, 9)],
+    max_trip: 2,
+  })
+
+  expect extra_stop(Plan.new(city, [0]), Plan.new(city, [1, 2])) == """
+      Stop 2 cuts the shortfall by 3, serves as many families, and saves 0.00 miles of travel.
+        Open host 10 0
+        Open host 20 0
+        Close host 0 0
+
+    """
 }
