@@ -4,6 +4,8 @@ import unicode
 import ./city { Families, Host, Neighborhood }
 import ./geo { Point }
 
+pub type Percent = Int where 0 <= it <= 100, "has to be from 0 to 100"
+
 pub data Mistake { line: Size, message: Text }
 
 pub Mistake is Shown {
@@ -13,12 +15,25 @@ pub Mistake is Shown {
 // The headings are trimmed and in lower case.
 data Row { line: Size, headings: [Text], cells: [Text] }
 
-pub fn neighborhoods(text: Str) -> List<Neighborhood> {
-  read_places(text, ["families"], (row, name, at) => Neighborhood {
-    name,
-    at,
-    families: count(row, "families"),
+// A neighborhood's minimum is the larger of its own and this share of its families.
+pub fn neighborhoods(text: Str, min_share: Percent = 0) -> List<Neighborhood> {
+  claim if succeeds {
+    every home in result { 100 * home.minimum >= min_share * home.families }
+  }
+
+  read_places(text, ["families"], ["minimum"], (row, name, at) => {
+    families = count(row, "families")
+    minimum = minimum_of(families, own_minimum(row, families), min_share)
+    Neighborhood { name, at, families, minimum }
   })
+}
+
+fn minimum_of(families: Families, own: Families, share: Percent) -> Families {
+  // It keeps both promises, and one family fewer wouldn't.
+  claim result >= own and 100 * result >= share * families
+  claim result == own or 100 * (result - 1) < share * families
+
+  max(own, (share * families).ceil_div(100))
 }
 
 // A host's capacity is the smaller of its own and the van's load, and at least one has to be given.
@@ -28,7 +43,7 @@ pub fn hosts(text: Str, van_load: Families?) -> List<Host> {
   }
 
   // Both columns are required even if they're blank, or a misspelled heading would unpin a stop.
-  read_places(text, ["capacity", "pinned"], (row, name, at) => {
+  read_places(text, ["capacity", "pinned"], [], (row, name, at) => {
     Host { name, at, capacity: capacity(row, van_load), is_pinned: is_pinned(row) }
   })
 }
@@ -37,6 +52,7 @@ pub fn hosts(text: Str, van_load: Families?) -> List<Host> {
 fn read_places<T: Owned>(
   text: Str,
   other_columns: [Str],
+  optional_columns: [Str],
   make: fn(Row, Str, Point) -> T fails Mistake,
 ) -> List<T> {
   // `csv.named_reader` would refuse blank rows and repeated headings, which are to be ignored.
@@ -46,6 +62,7 @@ fn read_places<T: Owned>(
   header = Row { line: reader.line, headings, cells: headings }
   require_columns(header, ["name", "latitude", "longitude"])
   require_columns(header, other_columns)
+  require_columns(header, optional_columns.filter(column => has_column(header, column)))
 
   var places = List<T>(), lines_by_name = Map<Text, Size>()
   while next_filled_row(edit reader) {
@@ -90,6 +107,8 @@ fn require_columns(header: Row, columns: [Str]) {
   }
 }
 
+fn has_column(row: Row, column: Str) -> Bool { row.headings.any(heading => heading == column) }
+
 fn point(row: Row) -> Point {
   latitude = geo.parse_latitude(cell(row, "latitude"))
     else fail bad_cell(row, "latitude", "degrees from -90 to 90")
@@ -104,6 +123,12 @@ fn count(row: Row, column: Str) -> Families {
   }
 
   fail bad_cell(row, column, "a whole number from 0 to {u32.max_value()}")
+}
+
+fn own_minimum(row: Row, families: Families) -> Families {
+  if not has_column(row, "minimum") or cell(row, "minimum").is_empty() { return 0 }
+  if cell(row, "minimum").to_int() is some(number) and 0 <= number <= families { return number }
+  fail bad_cell(row, "minimum", "blank or a whole number from 0 to {families} (its families)")
 }
 
 fn capacity(row: Row, van_load: Families?) -> Families {

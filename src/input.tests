@@ -155,3 +155,25 @@ test "a damaged sheet is read or refused, without a panic" (position: u16, inser
   outcome = host_error(text)
   expect outcome == "accepted" or outcome.starts_with("line ")
 }
+
+const minimum_header = "name,latitude,longitude,families,minimum\n"
+
+test "a minimum is the larger of the cell and the share, which is rounded up" {
+  text = minimum_header + "A,0,0,101,\nB,0,0,100,26\nC,0,0,100,24\nD,0,0,0,0\nE,0,0,1, \nF,0,0,7,7"
+  expect neighborhoods(text).map(home => home.minimum) == [0, 26, 24, 0, 0, 7]
+  expect neighborhoods(text, 25).map(home => home.minimum) == [26, 26, 25, 0, 1, 7]
+  expect neighborhoods(home_header + "A,0,0,4294967295", 100)[0].minimum == 4_294_967_295
+}
+
+test "a minimum has to be a whole number no greater than its row's families" {
+  value = each("-1", "2.5", "half", "10%", "97", "4294967296")
+  expect home_error(minimum_header + "A,0,0,200,97\nB,0,0,96," + value)
+    == "line 3: minimum should be blank or a whole number from 0 to 96 (its families), but is \"{value}\""
+}
+
+test "the column of minimums is read like the others, and only for neighborhoods" {
+  expect neighborhoods(" MINI\u{200b}MUM ,{home_header} 2\u{200f},A,0,0,3")[0].minimum == 2
+  expect home_error("Minimum,{minimum_header}1,A,0,0,3,2")
+    == `line 1: there's more than one "minimum" column`
+  expect host_error("minimum,minimum,{host_header}x,y,A,0,0,1,") == "accepted"
+}

@@ -4,7 +4,7 @@ import io
 import system
 import ./city { City, Families }
 import ./geo { Miles }
-import ./input
+import ./input { Percent }
 import ./report
 import ./rules
 import ./search { Outcome }
@@ -15,19 +15,22 @@ type TripLimit = Miles where it >= 0, "can't be negative"
 
 // Places diaper pickup stops at willing hosts, to serve the most families with the shortest trips.
 data Options {
-  neighborhoods: cli.File,  // CSV with the columns name, latitude, longitude and families
-  hosts: cli.File,          // CSV with the columns name, latitude, longitude, capacity and pinned
-  stops: StopCount,         // how many stops the van makes, counting the pinned ones
-  max_trip: TripLimit,      // the longest one-way trip that a family may be assigned
-  van_load: Families?,      // the most families that the van can supply at one stop
-  extra: ExtraCount = 2,    // how many extra stops to work out the gain from
+  // CSV with the columns name, latitude, longitude, families and maybe minimum
+  neighborhoods: cli.File,
+  hosts: cli.File,         // CSV with the columns name, latitude, longitude, capacity and pinned
+  stops: StopCount,        // how many stops the van makes, counting the pinned ones
+  max_trip: TripLimit,     // the longest one-way trip that a family may be assigned
+  van_load: Families?,     // the most families that the van can supply at one stop
+  min_share: Percent = 0,  // the share of its families that each neighborhood is promised
+  extra: ExtraCount = 2,   // how many extra stops to work out the gain from
 }
 
 Options is cli.Cli {
   neighborhoods as "NEIGHBORHOODS",
   hosts as "HOSTS",
   max_trip as "--max-trip MILES",
-  van_load as "--van-load FAMILIES"
+  van_load as "--van-load FAMILIES",
+  min_share as "--min-share PERCENT"
 }
 
 // Input that can't be planned for, with the message for the user.
@@ -44,8 +47,15 @@ fn read_city(options: Options) -> City {
     every host in result.hosts { host.capacity <= load }
   }
 
+  claim if succeeds {
+    every home in result.neighborhoods { 100 * home.minimum >= options.min_share * home.families }
+  }
+
   City {
-    neighborhoods: read_sheet(options.neighborhoods, text => input.neighborhoods(text)),
+    neighborhoods: read_sheet(
+      options.neighborhoods,
+      text => input.neighborhoods(text, options.min_share),
+    ),
     hosts: read_sheet(options.hosts, text => input.hosts(text, options.van_load)),
     max_trip: options.max_trip,
   }

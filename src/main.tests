@@ -102,9 +102,9 @@ fn coordinates(at: Point) -> Text {
 }
 
 fn write_sheets(city: City) {
-  var home_sheet = "name,latitude,longitude,families\nEmpty,0,0,0\n"
+  var home_sheet = "name,latitude,longitude,families,minimum\nEmpty,0,0,0,\n"
   for position, home in city.neighborhoods {
-    home_sheet.add("N{position},{coordinates(home.at)},{home.families}\n")
+    home_sheet.add("N{position},{coordinates(home.at)},{home.families},{home.minimum}\n")
   }
 
   var host_sheet = "name,latitude,longitude,capacity,pinned\n"
@@ -126,9 +126,11 @@ fn printed_hosts(output: Str) -> List<Text> {
   printed_rows(output, "Stops")[1..].map(row => row[0]).sorted()
 }
 
-// The number of stops, the served and unserved families, and the average and longest trips.
+// The number of stops, the served and unserved families, any shortfall, and the average and longest
+// trips.
 fn printed_totals(output: Str) -> List<Text> {
-  figures = printed_rows(output, "Plan")[..4].map(row => row[2])
+  figures =
+    printed_rows(output, "Plan").filter(row => row[0] != "Trip").map(row => row[row.size - 1])
   ["{printed_hosts(output).size}"] + figures
 }
 
@@ -142,10 +144,12 @@ test "an extra stop's row and changes are what we get by asking for it" with sce
       before = run_command("{command} --stops {stops}").stdout
       after = run_command("{command} --stops {stops + 1}").stdout
       gains = printed_rows(before, "Gain")
-      expect gains[1][..5] == printed_totals(before) and gains[2][..5] == printed_totals(after)
+      miles = if city.has_minimums() { 6 } else { 5 }
+      expect gains[1][..miles] == printed_totals(before)
+        and gains[2][..miles] == printed_totals(after)
 
       changes = printed_rows(before, "  Stop ").filter(row => row[0] != "No")
-      if (gains[1][1], gains[1][5]) == (gains[2][1], gains[2][5]) {
+      if gains[1][1..miles - 2] == gains[2][1..miles - 2] and gains[1][miles] == gains[2][miles] {
         expect before.contains("gains nothing") and changes.is_empty()
         continue
       }
@@ -158,6 +162,24 @@ test "an extra stop's row and changes are what we get by asking for it" with sce
 
       expect open.sorted() == printed_hosts(after)
     }
+  })
+}
+
+test "the row without minimums is the plan that's printed when there are none" with scenarios {
+  city = towns.random_city(u64(each(0..30)), max_homes: 8, max_hosts: 6, max_families: 9)
+  with_tool(() => {
+    command = "homes hosts --max-trip {city.max_trip} --stops {max(city.pinned_count(), 1)}"
+    write_sheets(city.without_minimums())
+    plain = run_command(command).stdout
+    write_sheets(city)
+    promised = run_command("{command} --min-share 30").stdout
+    if city.neighborhoods.all(home => home.families == 0) {
+      expect promised == plain
+      return
+    }
+
+    without = printed_rows(promised, "Cost")[2]
+    expect without[1..3] + without[4..] == printed_rows(plain, "Gain")[1][1..]
   })
 }
 
@@ -190,6 +212,10 @@ test "a bad or missing option is named" with scenarios {
     ("--max-trip", "--stops 1 --max-trip 3.459"),
     ("--extra", "--stops 1 --max-trip 4 --extra -1"),
     ("--van-load", "--stops 1 --max-trip 4 --van-load -1"),
+    ("--min-share", "--stops 1 --max-trip 4 --min-share 101"),
+    ("--min-share", "--stops 1 --max-trip 4 --min-share -1"),
+    ("--min-share", "--stops 1 --max-trip 4 --min-share 12.5"),
+    ("--min-share", "--stops 1 --max-trip 4 --min-share 25%"),
   )
   with_tool(() => {
     outcome = run_command("homes hosts {arguments}")
