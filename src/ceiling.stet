@@ -105,16 +105,16 @@ fn most_added(city: City, kept: [i128], rates: Rates, host: Host) -> i128 {
 fn toll_that_fills(city: City, kept: [i128], offered: [i128], host: Host) -> i128 {
   claim result >= 0
 
-  var gainers = List<(i128, Int)>()
+  var gainers = List<(Int, Int)>()
   for at, home in city.neighborhoods {
     // Only the promised families take a loss, so only they gain by its being less.
-    promised_gain = offered[at] - kept[at]
-    other_gain = offered[at] - max(kept[at], 0)
+    promised_gain = Int(offered[at] - kept[at])
+    other_gain = Int(offered[at] - max(kept[at], 0))
     if home.minimum > 0 and promised_gain > 0 { gainers.push((promised_gain, home.minimum)) }
     if other_gain > 0 { gainers.push((other_gain, home.families - home.minimum)) }
   }
 
-  gainers.sort()
+  gainers.sort_by_int(((gain, _)) => gain)
   var room = Int(host.capacity)
   for _, (gain, families) in reverse gainers {
     room -= families

@@ -1,6 +1,7 @@
 // Chooses hosts for each number of stops. It starts with a local search, which may miss the very
 // best choice, and then considers every choice if there are few enough.
 import parallel
+import ./ceiling { Ceiling }
 import ./city { City }
 import ./exhaustive
 import ./flow { Flow }
@@ -264,7 +265,12 @@ fn better_host(start: Plan, stop: Size) -> Plan? {
   }
 
   if start.host(stop).is_pinned { return none }
+
+  // Most hosts can be shown to be no help without assigning the families.
+  ceiling = Ceiling.new(start)
+  to_beat = start.score()
   free = plan.free_hosts(start.city, start.stops)
+    .filter(host => ceiling.at(start.stops_after_move(stop, host)).beats(to_beat))
   scores =
     parallel.map(free, host => plan.trial_score(start.city, start.stops_after_move(stop, host)))
   best = try scores.find_max_by(score => score.rank())
