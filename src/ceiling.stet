@@ -82,12 +82,14 @@ fn Earnings.new(from: Plan, prices: Prices) -> Earnings {
 
   city = from.city
   kept = city.neighborhoods.map(home => optimal.most_kept(city, from.stops, prices, home))
-  added = parallel.map(city.hosts, host => most_added(city, kept, prices.rates, host))
-  Earnings { kept: optimal.total_kept(city, kept), added }
+  all_kept = optimal.total_kept(city, kept)
+  added = parallel.map(city.hosts, host => most_with(city, kept, prices.rates, host) - all_kept)
+  Earnings { kept: all_kept, added }
 }
 
-// Returns the most that families could earn at this host, beyond what they keep.
-fn most_added(city: City, kept: [i128], rates: Rates, host: Host) -> i128 {
+// Returns the most that could be earned if each family either came to this host or kept what it
+// has.
+fn most_with(city: City, kept: [Int], rates: Rates, host: Host) -> i128 {
   proved require kept.size == city.neighborhoods.size
 
   offered = List.filled_by(kept.size, home => {
@@ -97,19 +99,19 @@ fn most_added(city: City, kept: [i128], rates: Rates, host: Host) -> i128 {
 
   toll = toll_that_fills(city, kept, offered, host)
   raised = List.filled_by(kept.size, home => max(kept[home], offered[home] - toll))
-  toll * host.capacity + optimal.total_kept(city, raised) - optimal.total_kept(city, kept)
+  i128(toll) * host.capacity + optimal.total_kept(city, raised)
 }
 
 // Fills the host with the families who gain most there, and returns the gain of the first who
 // doesn't fit. Any toll would give a true ceiling, and this one gives the lowest.
-fn toll_that_fills(city: City, kept: [i128], offered: [i128], host: Host) -> i128 {
+fn toll_that_fills(city: City, kept: [Int], offered: [Int], host: Host) -> Int {
   claim result >= 0
 
   var gainers = List<(Int, Int)>()
   for at, home in city.neighborhoods {
     // Only the promised families take a loss, so only they gain by its being less.
-    promised_gain = Int(offered[at] - kept[at])
-    other_gain = Int(offered[at] - max(kept[at], 0))
+    promised_gain = offered[at] - kept[at]
+    other_gain = offered[at] - max(kept[at], 0)
     if home.minimum > 0 and promised_gain > 0 { gainers.push((promised_gain, home.minimum)) }
     if other_gain > 0 { gainers.push((other_gain, home.families - home.minimum)) }
   }

@@ -98,7 +98,7 @@ fn most_earned(city: City, stops: [Size], prices: Prices) -> i128 {
 
 // Returns what a family here would keep after the trip and the toll, at the stop where that's most.
 // It may be a loss, but never more than the fine for leaving the family out.
-pub fn most_kept(city: City, stops: [Size], prices: Prices, home: Neighborhood) -> i128 {
+pub fn most_kept(city: City, stops: [Size], prices: Prices, home: Neighborhood) -> Int {
   proved require are_at_hosts(city, stops), prices.tolls.size == stops.size
   claim result >= -prices.rates.fine
   claim every stop, host in stops {
@@ -106,7 +106,7 @@ pub fn most_kept(city: City, stops: [Size], prices: Prices, home: Neighborhood) 
     if trip <= city.max_trip { result + prices.tolls[stop] >= pay(prices.rates, trip) }
   }
 
-  var most = -i128(prices.rates.fine)
+  var most = -Int(prices.rates.fine)
   for stop, host in stops {
     trip = geo.trip(home.at, city.hosts[host].at)
     if trip > city.max_trip { continue }
@@ -117,12 +117,12 @@ pub fn most_kept(city: City, stops: [Size], prices: Prices, home: Neighborhood) 
 }
 
 // Returns what a family earns by making this trip.
-pub fn pay(rates: Rates, trip: Miles) -> i128 {
-  i128(rates.reward) - if rates.are_trips_free { 0 } else { trip.units }
+pub fn pay(rates: Rates, trip: Miles) -> Int {
+  Int(rates.reward) - if rates.are_trips_free { 0 } else { trip.units }
 }
 
 // `kept` has what one family keeps, for each neighborhood.
-pub fn total_kept(city: City, kept: [i128]) -> i128 {
+pub fn total_kept(city: City, kept: [Int]) -> i128 {
   proved require kept.size == city.neighborhoods.size
   claim result == range_list(0, kept.size).sum(i => kept_by(city.neighborhoods[i], kept[i]))
 
@@ -130,7 +130,7 @@ pub fn total_kept(city: City, kept: [i128]) -> i128 {
   for at, home in city.neighborhoods {
     invariant total == range_list(0, at).sum(i => kept_by(city.neighborhoods[i], kept[i]))
 
-    total += kept[at] * if kept[at] >= 0 { home.families } else { home.minimum }
+    total += i128(kept[at]) * if kept[at] >= 0 { home.families } else { home.minimum }
   }
 
   total
