@@ -26,9 +26,9 @@ def write_sheet(path, columns, rows):
             print(*row, sep=",", file=sheet)
 
 
-def run(stops, limit, van_load):
+def run(stops, limit, van_load, share):
     """Returns the rows of each section of the report, by the first word of its title."""
-    options = f"--stops {stops} --max-trip {limit} --van-load {van_load}".split()
+    options = f"--stops {stops} --max-trip {limit} --van-load {van_load} --min-share {share}".split()
     command = [os.environ["PROGRAM"], "homes.csv", "hosts.csv", *options]
     sections = {}
     for section in subprocess.check_output(command, text=True).split("\n\n"):
@@ -37,7 +37,38 @@ def run(stops, limit, van_load):
     return sections
 
 
-def audit(home_count, host_count, most_families, area, stops, limit, van_load, pinned=("H3", "H7")):
+def score(row):
+    """Ranks a row that's given by its headings. Higher is better."""
+    return -number(row.get("Shortfall", "0")), number(row["Served"]), -number(row["Total miles"])
+
+
+def by_heading(rows):
+    return [dict(zip(rows[0], row)) for row in rows[1:]]
+
+
+def audit_minimums(report, minimum, served, at, limit):
+    short = {home: minimum[home] - served[home] for home in minimum if served[home] < minimum[home]}
+    listed = [(home, *map(number, counts)) for home, *counts in report.get("Short", [])[1:]]
+    assert listed == [(home, minimum[home], served[home], short[home]) for home in short]
+
+    # No chain of families who trade places leads from a shortfall to a family that wasn't promised.
+    waiting, unseen = list(short), {row[0] for row in report["Stops"][1:]}
+    while waiting:
+        home = waiting.pop()
+        assert served[home] <= minimum[home], home
+        reached = {host for host in unseen if miles(at[home], at[host]) <= limit}
+        unseen -= reached
+        waiting += [row[0] for row in report["Assignments"][1:] if row[3] in reached]
+    assert all(row[1] == row[2] for row in report["Stops"][1:] if row[0] not in unseen)
+
+    chosen, without = by_heading(report["Cost"])
+    assert score(chosen) == score(by_heading(report["Gain"])[0]) >= score(without)
+    return sum(short.values())
+
+
+def audit(
+    home_count, host_count, most_families, area, stops, limit, van_load, pinned=("H3", "H7"), share=0
+):
     rng = random.Random(1)
     families = {f"N{i}": rng.randint(0, most_families) for i in range(home_count)}
     capacity = {f"H{i}": rng.randint(van_load // 2, van_load * 5 // 4) for i in range(host_count)}
@@ -48,7 +79,7 @@ def audit(home_count, host_count, most_families, area, stops, limit, van_load, p
         "capacity,pinned",
         [(name, *at[name], capacity[name], name in pinned) for name in capacity],
     )
-    report = run(stops, limit, van_load)
+    report = run(stops, limit, van_load, share)
 
     served, loads, travel, longest = Counter(), Counter(), 0, 0
     for home, count, trip, host in report["Assignments"][1:]:
@@ -80,9 +111,15 @@ def audit(home_count, host_count, most_families, area, stops, limit, van_load, p
     assert abs(summary["Average trip"] - travel / sum(served.values())) <= Decimal("0.005")
     assert summary["Longest trip"] == longest
 
-    scores = [(number(row[1]), -number(row[5])) for row in report["Gain"][1:]]
+    shortfall = 0
+    if share:
+        minimum = {home: (families[home] * share + 99) // 100 for home in families}
+        shortfall = audit_minimums(report, minimum, served, at, limit)
+        assert summary["Shortfall"] == shortfall
+
+    scores = [score(row) for row in by_heading(report["Gain"])]
     assert len(scores) == 3 and scores == sorted(scores)
-    assert scores[0] == (sum(served.values()), -travel)
+    assert scores[0] == (-shortfall, sum(served.values()), -travel)
 
 
 DETROIT = [(42.28, 42.45), (-83.28, -82.92)]
@@ -100,3 +137,10 @@ audit(900, 150, most_families=20, area=DETROIT, stops=20, limit=8, van_load=500,
 # Counts and distances near the largest that can be given.
 audit(300, 30, most_families=2**32 - 1, area=EARTH, stops=8, limit=25000, van_load=3_400_000_000)
 audit(300, 30, most_families=10**8, area=EARTH, stops=8, limit=25000, van_load=2_000_000_000)
+
+# With minimums: some that can't all be met, some that can, and the largest counts.
+audit(200, 40, most_families=40, area=DETROIT, stops=6, limit=3, van_load=400, share=50)
+audit(900, 150, most_families=20, area=DETROIT, stops=8, limit=5, van_load=700, share=25)
+audit(200, 16, most_families=40, area=DETROIT, stops=8, limit=5, van_load=300, pinned=[], share=50)
+audit(300, 30, 2**32 - 1, area=EARTH, stops=8, limit=25000, van_load=3_400_000_000, share=100)
+audit(300, 30, 10**8, area=EARTH, stops=8, limit=25000, van_load=1_000_000_000, share=33)
