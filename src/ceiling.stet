@@ -9,12 +9,15 @@ import parallel
 import ./city { City, Host }
 import ./flow { Flow, Prices, Rates, Score }
 import ./geo
-import ./optimal { earned }
+import ./optimal { earned, kept_by, kept_by_all }
 import ./plan { Plan }
 import ./rules { are_at_hosts, is_allowed }
 
 // `added` has an amount for each of the city's hosts.
 data Earnings { kept: i128, added: List<i128> }
+
+// The most that's earned in all if one host is added, and the toll there that shows it.
+data Bid { most: i128, toll: Size }
 
 pub type Ceiling {
   pub readonly city: Frozen<City>,
@@ -83,14 +86,25 @@ fn Earnings.new(from: Plan, prices: Prices) -> Earnings {
   city = from.city
   kept = city.neighborhoods.map(home => optimal.most_kept(city, from.stops, prices, home))
   all_kept = optimal.total_kept(city, kept)
-  added = parallel.map(city.hosts, host => most_with(city, kept, prices.rates, host) - all_kept)
+  bids = parallel.map(city.hosts, host => bid(city, kept, prices.rates, host))
+  added = bids.map(found => found.most - all_kept)
+  prove every stops: List<Size> {
+    every other: Flow {
+      if are_at_hosts(city, stops) and is_allowed(city, stops, other) {
+        earned(city, other.assignments, prices.rates) <= all_kept + stops.sum(host => added[host])
+      }
+    }
+  } by {
+    bids_cover(city, stops, other, prices.rates, kept, bids, added)
+  }
+
   Earnings { kept: all_kept, added }
 }
 
-// Returns the most that could be earned if each family either came to this host or kept what it
-// has.
-fn most_with(city: City, kept: [Int], rates: Rates, host: Host) -> i128 {
+// Lets each family either come to this host or keep what it has.
+fn bid(city: City, kept: [Int], rates: Rates, host: Host) -> Bid {
   proved require kept.size == city.neighborhoods.size
+  claim is_true_bid(result, city, kept, rates, host)
 
   offered = List.filled_by(kept.size, home => {
     trip = geo.trip(city.neighborhoods[home].at, host.at)
@@ -99,14 +113,13 @@ fn most_with(city: City, kept: [Int], rates: Rates, host: Host) -> i128 {
 
   toll = toll_that_fills(city, kept, offered, host)
   raised = List.filled_by(kept.size, home => max(kept[home], offered[home] - toll))
-  i128(toll) * host.capacity + optimal.total_kept(city, raised)
+  prove raised == kept_with(city, kept, rates, host, toll)
+  Bid { most: i128(toll) * host.capacity + optimal.total_kept(city, raised), toll }
 }
 
 // Fills the host with the families who gain most there, and returns the gain of the first who
 // doesn't fit. Any toll would give a true ceiling, and this one gives the lowest.
-fn toll_that_fills(city: City, kept: [Int], offered: [Int], host: Host) -> Int {
-  claim result >= 0
-
+fn toll_that_fills(city: City, kept: [Int], offered: [Int], host: Host) -> Size {
   var gainers = List<(Int, Int)>()
   for at, home in city.neighborhoods {
     // Only the promised families take a loss, so only they gain by its being less.
@@ -124,4 +137,138 @@ fn toll_that_fills(city: City, kept: [Int], offered: [Int], host: Host) -> Int {
   }
 
   0
+}
+
+spec fn is_true_bid(found: Bid, city: City, kept: [Int], rates: Rates, host: Host) -> Bool {
+  kept.size == city.neighborhoods.size
+    and found.most
+      == found.toll * host.capacity
+        + kept_by_all(city, kept_with(city, kept, rates, host, found.toll))
+}
+
+// What a family of each neighborhood keeps if it may also use this host.
+spec fn kept_with(city: City, kept: [Int], rates: Rates, host: Host, toll: Int) -> [Int] {
+  require kept.size == city.neighborhoods.size
+  claim result.size == kept.size
+
+  range_list(0, kept.size).map(home => {
+    trip = geo.trip(city.neighborhoods[home].at, host.at)
+    if trip > city.max_trip {
+      kept[home]
+    } else {
+      max(kept[home], optimal.pay_for(rates, trip) - toll)
+    }
+  })
+}
+
+// The same if it may use all of these, each with its bid's toll.
+spec fn kept_with_all(city: City, kept: [Int], rates: Rates, stops: [Size], bids: [Bid]) -> [Int] {
+  require kept.size == city.neighborhoods.size, bids.size == city.hosts.size
+  require every host in stops { host < bids.size }
+  claim result.size == kept.size
+  claim every home in 0..kept.size { result[home] >= kept[home] }
+  claim every host in stops {
+    every home in 0..kept.size {
+      trip = geo.trip(city.neighborhoods[home].at, city.hosts[host].at)
+      if trip <= city.max_trip {
+        result[home] + bids[host].toll >= optimal.pay_for(rates, trip)
+      }
+    }
+  }
+
+  last = stops.last() else return kept
+  before = kept_with_all(city, kept, rates, stops[..stops.size - 1], bids)
+  kept_with(city, before, rates, city.hosts[last], bids[last].toll)
+}
+
+spec fn are_true_bids(bids: [Bid], added: [i128], city: City, kept: [Int], rates: Rates) -> Bool {
+  kept.size == city.neighborhoods.size
+    and bids.size == city.hosts.size
+    and added.size == bids.size
+    and every host, found in bids {
+      is_true_bid(found, city, kept, rates, city.hosts[host])
+        and added[host] == found.most - kept_by_all(city, kept)
+    }
+}
+
+proof fn bids_cover(
+  city: City,
+  stops: [Size],
+  assigned: Flow,
+  rates: Rates,
+  kept: [Int],
+  bids: [Bid],
+  added: [i128],
+) {
+  require are_at_hosts(city, stops), is_allowed(city, stops, assigned)
+  require are_true_bids(bids, added, city, kept, rates),
+    every amount in kept { amount >= -rates.fine }
+  claim earned(city, assigned.assignments, rates)
+    <= kept_by_all(city, kept) + stops.sum(host => added[host])
+
+  tolls = stops.map(host => bids[host].toll)
+  optimal.earnings_are_covered(
+    city,
+    stops,
+    assigned,
+    rates,
+    tolls,
+    kept_with_all(city, kept, rates, stops, bids),
+  )
+  hosts_add_less_together(city, stops, rates, kept, bids, added)
+  prove range_list(0, stops.size).sum(i => tolls[i] * city.hosts[stops[i]].capacity)
+    == stops.sum(host => bids[host].toll * city.hosts[host].capacity)
+}
+
+// Several hosts add no more than the sum of what each adds alone.
+proof fn hosts_add_less_together(
+  city: City,
+  stops: [Size],
+  rates: Rates,
+  kept: [Int],
+  bids: [Bid],
+  added: [i128],
+) {
+  require are_true_bids(bids, added, city, kept, rates), every host in stops { host < bids.size }
+  claim kept_by_all(city, kept_with_all(city, kept, rates, stops, bids))
+      + stops.sum(host => bids[host].toll * city.hosts[host].capacity)
+    <= kept_by_all(city, kept) + stops.sum(host => added[host])
+
+  if stops.last() is some(last) {
+    rest = stops[..stops.size - 1]
+    hosts_add_less_together(city, rest, rates, kept, bids, added)
+    before = kept_with_all(city, kept, rates, rest, bids)
+    host_adds_less_later(city, rates, kept, before, city.hosts[last], bids[last].toll)
+  }
+}
+
+// A host adds no more once families keep more.
+proof fn host_adds_less_later(
+  city: City,
+  rates: Rates,
+  kept: [Int],
+  later: [Int],
+  host: Host,
+  toll: Int,
+) {
+  require kept.size == city.neighborhoods.size, later.size == kept.size
+  require every home in 0..kept.size { later[home] >= kept[home] }
+
+  spec alone = kept_with(city, kept, rates, host, toll)
+  spec both = kept_with(city, later, rates, host, toll)
+  claim kept_by_all(city, both) + kept_by_all(city, kept)
+    <= kept_by_all(city, alone) + kept_by_all(city, later)
+
+  homes = city.neighborhoods
+  prove every i in 0..kept.size { both[i] == max(alone[i], later[i]) and alone[i] >= kept[i] }
+  prove every i in 0..kept.size {
+    kept_by(homes[i], both[i]) + kept_by(homes[i], kept[i])
+      <= kept_by(homes[i], alone[i]) + kept_by(homes[i], later[i])
+  }
+
+  sum_le(
+    range_list(0, kept.size),
+    i => kept_by(homes[i], both[i]) + kept_by(homes[i], kept[i]),
+    i => kept_by(homes[i], alone[i]) + kept_by(homes[i], later[i]),
+  )
 }

@@ -1,5 +1,6 @@
 // What the staff supply: who needs diapers, who is willing to host, and how far a trip may be.
 import ./geo { Miles, Point }
+import ./rules
 
 pub type Families = Int where 0 <= it <= u32.max_value()
 
@@ -17,5 +18,7 @@ pub fn City.pinned_count(self) -> Size { @hosts.count(host => host.is_pinned) }
 pub fn City.has_minimums(self) -> Bool { @neighborhoods.any(home => home.minimum > 0) }
 
 pub fn City.without_minimums(self) -> City {
+  claim rules.differs_only_in_minimums(self, result) and not result.has_minimums()
+
   City { ..self, neighborhoods: @neighborhoods.map(home => Neighborhood { ..home, minimum: 0 }) }
 }

@@ -93,6 +93,12 @@ fn most_earned(city: City, stops: [Size], prices: Prices) -> i128 {
     total += i128(prices.tolls[stop]) * city.hosts[host].capacity
   }
 
+  prove every other: Flow {
+    if is_allowed(city, stops, other) { earned(city, other.assignments, prices.rates) <= total }
+  } by {
+    earnings_are_covered(city, stops, other, prices.rates, prices.tolls, kept)
+  }
+
   total
 }
 
@@ -103,7 +109,7 @@ pub fn most_kept(city: City, stops: [Size], prices: Prices, home: Neighborhood) 
   claim result >= -prices.rates.fine
   claim every stop, host in stops {
     trip = geo.trip(home.at, city.hosts[host].at)
-    if trip <= city.max_trip { result + prices.tolls[stop] >= pay(prices.rates, trip) }
+    if trip <= city.max_trip { result + prices.tolls[stop] >= pay_for(prices.rates, trip) }
   }
 
   var most = -Int(prices.rates.fine)
@@ -118,13 +124,15 @@ pub fn most_kept(city: City, stops: [Size], prices: Prices, home: Neighborhood) 
 
 // Returns what a family earns by making this trip.
 pub fn pay(rates: Rates, trip: Miles) -> Int {
+  claim result == pay_for(rates, trip)
+
   Int(rates.reward) - if rates.are_trips_free { 0 } else { trip.units }
 }
 
 // `kept` has what one family keeps, for each neighborhood.
 pub fn total_kept(city: City, kept: [Int]) -> i128 {
   proved require kept.size == city.neighborhoods.size
-  claim result == range_list(0, kept.size).sum(i => kept_by(city.neighborhoods[i], kept[i]))
+  claim result == kept_by_all(city, kept)
 
   var total = i128(0)
   for at, home in city.neighborhoods {
@@ -142,10 +150,98 @@ pub spec fn kept_by(home: Neighborhood, kept: Int) -> Int {
   if kept >= 0 { kept * home.families } else { kept * home.minimum }
 }
 
+pub spec fn kept_by_all(city: City, kept: [Int]) -> Int {
+  require kept.size == city.neighborhoods.size
+
+  range_list(0, kept.size).sum(i => kept_by(city.neighborhoods[i], kept[i]))
+}
+
+pub spec fn pay_for(rates: Rates, trip: Miles) -> Int {
+  rates.reward - if rates.are_trips_free { 0 } else { trip.units }
+}
+
 pub spec fn earned(city: City, assignments: [Assignment], rates: Rates) -> Int {
   paid(assignments, rates) - rates.fine * shortfall(city, assignments)
 }
 
 spec fn paid(assignments: [Assignment], rates: Rates) -> Int {
   rates.reward * served(assignments) - if rates.are_trips_free { 0 } else { travel(assignments) }
+}
+
+// If what's kept and the toll cover each family's pay, then no more is earned than the
+// neighborhoods can keep and the stops can charge.
+pub proof fn earnings_are_covered(
+  city: City,
+  stops: [Size],
+  assigned: Flow,
+  rates: Rates,
+  tolls: [Size],
+  kept: [Int],
+) {
+  require are_at_hosts(city, stops), is_allowed(city, stops, assigned)
+  require tolls.size == stops.size, kept.size == city.neighborhoods.size
+  require every amount in kept { amount >= -rates.fine }
+  require every sent in assigned.assignments {
+    kept[sent.neighborhood] + tolls[sent.stop] >= pay_for(rates, sent.trip)
+  }
+
+  claim earned(city, assigned.assignments, rates)
+    <= kept_by_all(city, kept)
+      + range_list(0, stops.size).sum(i => tolls[i] * city.hosts[stops[i]].capacity)
+
+  pay_is_shared(assigned.assignments, rates, tolls, kept)
+  losses_are_capped(city, assigned, rates.fine, kept, kept.size)
+  sum_le(
+    range_list(0, stops.size),
+    i => tolls[i] * rules.load(assigned.assignments, i),
+    i => tolls[i] * city.hosts[stops[i]].capacity,
+  )
+}
+
+// Serving fewer than a minimum saves no more in losses than it costs in fines.
+proof fn losses_are_capped(city: City, assigned: Flow, fine: Int, kept: [Int], count: Int) {
+  require rules.counts_every_family(city, assigned), fine >= 0
+  require 0 <= count <= kept.size, kept.size == city.neighborhoods.size
+  require every amount in kept { amount >= -fine }
+  claim range_list(0, count).sum(i => kept[i] * rules.sent_from(assigned.assignments, i))
+      - fine * range_list(0, count).sum(i => rules.shortfall_at(city, assigned.assignments, i))
+    <= range_list(0, count).sum(i => kept_by(city.neighborhoods[i], kept[i]))
+
+  if count > 0 {
+    last = count - 1
+    losses_are_capped(city, assigned, fine, kept, last)
+    prove kept[last] * rules.sent_from(assigned.assignments, last)
+        - fine * rules.shortfall_at(city, assigned.assignments, last)
+      <= kept_by(city.neighborhoods[last], kept[last])
+  }
+}
+
+// If what's kept and the toll cover each family's pay, they cover the total.
+proof fn pay_is_shared(assignments: [Assignment], rates: Rates, tolls: [Size], kept: [Int]) {
+  require every sent in assignments {
+    sent.neighborhood < kept.size
+      and sent.stop < tolls.size
+      and kept[sent.neighborhood] + tolls[sent.stop] >= pay_for(rates, sent.trip)
+  }
+
+  claim paid(assignments, rates)
+    <= range_list(0, kept.size).sum(i => kept[i] * rules.sent_from(assignments, i))
+      + range_list(0, tolls.size).sum(i => tolls[i] * rules.load(assignments, i))
+
+  if assignments.last() is some(last) {
+    rest = assignments[..assignments.size - 1]
+    pay_is_shared(rest, rates, tolls, kept)
+    sum_differs_at(
+      range_list(0, kept.size),
+      last.neighborhood,
+      i => kept[i] * rules.sent_from(assignments, i),
+      i => kept[i] * rules.sent_from(rest, i),
+    )
+    sum_differs_at(
+      range_list(0, tolls.size),
+      last.stop,
+      i => tolls[i] * rules.load(assignments, i),
+      i => tolls[i] * rules.load(rest, i),
+    )
+  }
 }

@@ -192,3 +192,40 @@ pub proof fn no_room_goes_to_waste(chosen: Plan, neighborhood: Size, stop: Size)
     prove not rules.is_allowed(chosen.city, chosen.stops, one_more)
   }
 }
+
+// No stop takes a neighborhood past its minimum while another within its reach is short of its own.
+pub proof fn promises_come_first(chosen: Plan, short: Size, position: Size) {
+  require short < chosen.city.neighborhoods.size and position < chosen.flow.assignments.size
+  require chosen.flow.assignments.size < 1 << 48  // Otherwise the list couldn't hold one more.
+
+  spec homes = chosen.city.neighborhoods
+  spec all = chosen.flow.assignments
+  spec sent = all[position]
+  spec trip = geo.trip(homes[short].at, chosen.city.hosts[chosen.stops[sent.stop]].at)
+  spec is_waiting =
+    rules.sent_from(all, short) < homes[short].minimum and trip <= chosen.city.max_trip
+  claim if is_waiting {
+    rules.sent_from(all, sent.neighborhood) <= homes[sent.neighborhood].minimum
+  }
+
+  if is_waiting and rules.sent_from(all, sent.neighborhood) > homes[sent.neighborhood].minimum {
+    left = chosen.flow.unserved
+    traded = Flow {
+      assignments: all.with_item_at(position, Assignment { ..sent, families: sent.families - 1 })
+        + [Assignment { neighborhood: short, stop: sent.stop, families: 1, trip }],
+      unserved: left
+        .with_item_at(short, left[short] - 1)
+        .with_item_at(sent.neighborhood, left[sent.neighborhood] + 1),
+    }
+
+    // Trading one family's place would be allowed, and better than the best.
+    prove rules.is_allowed(chosen.city, chosen.stops, traded)
+    sum_differs_at(
+      range_list(0, homes.size),
+      short,
+      home => rules.shortfall_at(chosen.city, all, home),
+      home => rules.shortfall_at(chosen.city, traded.assignments, home),
+    )
+    prove rules.is_better(chosen.city, traded, chosen.flow)
+  }
+}

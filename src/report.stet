@@ -344,6 +344,7 @@ fn comparison_row(label: Str, option: Plan, promised: City) -> List<Text> {
 // Returns the remark on each extra stop, and then says if there can be no more.
 fn remarks(plans: [Plan]) -> List<Text> {
   require plans.size > 0
+  proved require are_successive(plans)
   spec last = plans[plans.size - 1]
   claim result.size == plans.size - if last.stops.size < last.city.hosts.size { 1 } else { 0 }
   claim every next in 1..plans.size { result[next - 1] == extra_stop(plans[next - 1], plans[next]) }
@@ -358,6 +359,7 @@ fn remarks(plans: [Plan]) -> List<Text> {
 }
 
 fn extra_stop(before: Plan, after: Plan) -> Text {
+  proved require after.city == before.city
   claim result
     == "  Stop {after.stops.size} {gain(before.score(), after.score())}.\n"
       + changes(before, after).join("")
@@ -368,6 +370,7 @@ fn extra_stop(before: Plan, after: Plan) -> Text {
 
 // Returns a line for each host to open or close. There are none if the change would gain nothing.
 fn changes(before: Plan, after: Plan) -> List<Text> {
+  proved require after.city == before.city
   spec opened = after.stops.sorted().filter(host => not before.stops.has(host))
   spec closed = before.stops.sorted().filter(host => not after.stops.has(host))
   claim if rules.is_better(after.city, after.flow, before.flow) {

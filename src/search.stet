@@ -25,6 +25,23 @@ pub fn outcomes_up_to(city: City, most: Size) -> List<Outcome> {
     not is_better(city, result[next - 1].chosen.flow, result[next].chosen.flow)
   }
 
+  // The plans without minimums start and grow just as they would in a city that has none.
+  claim identical(result[0].chosen, only_pinned(city))
+  claim if city.has_minimums() {
+    result[0].without.city == Frozen.of(city.without_minimums())
+      and identical(result[0].without, only_pinned(result[0].without.city))
+  }
+
+  claim if city.has_minimums() {
+    every next in 1..result.size {
+      identical(result[next].without, grow(result[next - 1].without))
+    }
+  } else {
+    every next in 1..result.size {
+      identical(result[next].chosen, grow(result[next - 1].chosen))
+    }
+  }
+
   var outcomes: List<Outcome> = [first_outcome(city)]
   for last in 0..most - city.pinned_count() {
     invariant outcomes.size == last + 1
@@ -62,8 +79,25 @@ pub proof fn priced_is_as_asked(city: City, most: Size, other_most: Size, added:
   if added > 0 { priced_is_as_asked(city, most, other_most, added - 1) }
 }
 
+// The plan without minimums is the very one that the same run gives if there are none.
+pub proof fn without_is_as_asked(city: City, plain: City, most: Size, added: Size) {
+  require city.has_minimums(), identical(plain, city.without_minimums())
+  require city.pinned_count() + added <= most <= city.hosts.size
+  claim if outcomes_up_to(city, most) returns promised
+      and outcomes_up_to(plain, most) returns asked {
+    identical(promised[added].without, asked[added].chosen)
+  }
+
+  if added > 0 { without_is_as_asked(city, plain, most, added - 1) }
+}
+
 fn first_outcome(city: City) -> Outcome {
   claim is_sound(city, city.pinned_count(), result)
+  claim identical(result.chosen, only_pinned(city))
+  claim if city.has_minimums() {
+    result.without.city == Frozen.of(city.without_minimums())
+      and identical(result.without, only_pinned(result.without.city))
+  }
 
   chosen = only_pinned(city)
   proof exhaustive.pins_alone_are_best(chosen)
@@ -78,6 +112,11 @@ fn next_outcome(before: Outcome) -> Outcome {
   proved require is_sound(before.chosen.city, count, before)
   claim is_sound(before.chosen.city, count + 1, result)
   claim not is_better(before.chosen.city, before.chosen.flow, result.chosen.flow)
+  claim if before.chosen.city.has_minimums() {
+    identical(result.without, grow(before.without))
+  } else {
+    identical(result.chosen, grow(before.chosen))
+  }
 
   city = before.chosen.city
   if not city.has_minimums() {
