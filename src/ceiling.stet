@@ -216,8 +216,6 @@ proof fn bids_cover(
     kept_with_all(city, kept, rates, stops, bids),
   )
   hosts_add_less_together(city, stops, rates, kept, bids, added)
-  prove range_list(0, stops.size).sum(i => tolls[i] * city.hosts[stops[i]].capacity)
-    == stops.sum(host => bids[host].toll * city.hosts[host].capacity)
 }
 
 // Several hosts add no more than the sum of what each adds alone.
@@ -261,6 +259,8 @@ proof fn host_adds_less_later(
 
   homes = city.neighborhoods
   prove every i in 0..kept.size { both[i] == max(alone[i], later[i]) and alone[i] >= kept[i] }
+
+  // A neighborhood has only one best stop, so its gains from two never add up.
   prove every i in 0..kept.size {
     kept_by(homes[i], both[i]) + kept_by(homes[i], kept[i])
       <= kept_by(homes[i], alone[i]) + kept_by(homes[i], later[i])

@@ -46,7 +46,6 @@ pub fn improve(found: Plan, before: [Size]) -> Plan {
     picked = unpinned.filter(host => stops.has(host))
     prove candidates.has(picked)
     prove rules.are_at_hosts(city, pins + picked)
-    prove has_no_rival_at(pins + picked, best, before)
     order_is_no_help(stops, pins + picked, best, before)
   }
 

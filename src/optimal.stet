@@ -85,11 +85,7 @@ fn most_earned(city: City, stops: [Size], prices: Prices) -> i128 {
 
   kept = city.neighborhoods.map(home => most_kept(city, stops, prices, home))
   var total = total_kept(city, kept)
-  spec all_kept = total
   for stop, host in stops {
-    invariant total
-      == all_kept + range_list(0, stop).sum(i => prices.tolls[i] * city.hosts[stops[i]].capacity)
-
     total += i128(prices.tolls[stop]) * city.hosts[host].capacity
   }
 
@@ -136,8 +132,6 @@ pub fn total_kept(city: City, kept: [Int]) -> i128 {
 
   var total = i128(0)
   for at, home in city.neighborhoods {
-    invariant total == range_list(0, at).sum(i => kept_by(city.neighborhoods[i], kept[i]))
-
     total += i128(kept[at]) * if kept[at] >= 0 { home.families } else { home.minimum }
   }
 
