@@ -1,6 +1,6 @@
 # stops
 
-Places a diaper bank's few pickup stops at willing hosts, shares out the van's limited loads, and works out what each extra stop would gain. A plan first serves as many families as it can, and then makes their trips short.
+Places a diaper bank's few pickup stops at willing hosts, shares out the van's limited loads, and works out what each extra stop would gain. A plan first comes as near as it can to any minimums that neighborhoods are promised, then serves as many families as it can, and then makes their trips short. "Better" and "worse" below mean that order.
 
 ## Running it
     stet build -o tmp/stops
@@ -28,16 +28,46 @@ Stops are listed in the order of the hosts' rows. Unpinned stops may move when o
 | `--stops N` | How many stops the van makes, counting the pinned ones. Required. |
 | `--max-trip MILES` | The longest one-way trip, with up to two decimal places. Required. |
 | `--van-load FAMILIES` | The most families that the van can supply at one stop. |
+| `--min-share PERCENT` | The share of its families that each neighborhood is promised, as a whole number from 0 to 100. The default is 0. |
 | `--extra N` | How many extra stops to price. The default is 2. |
 
 Both files are UTF-8 CSV with a header row, and coordinates are in decimal degrees.
-- **Neighborhoods** have `name`, `latitude`, `longitude` and `families`.
+- **Neighborhoods** have `name`, `latitude`, `longitude` and `families`, and may have `minimum`, which is blank or a whole number up to the row's families.
 - **Hosts** have `name`, `latitude`, `longitude`, `capacity` and `pinned`. A stop serves at most its host's capacity or one van load, whichever is smaller, and a blank capacity means one van load. A host with `yes` under `pinned` always gets a stop.
 
-It exits with 0 for a plan, even one that leaves families unserved, with 2 for a mistake in the options or the files, and with 3 if the output can't be written. A closed pipe, as after `| head`, ends it quietly with 141.
+It exits with 0 for a plan, even one that leaves families unserved or falls short of a minimum, with 2 for a mistake in the options or the files, and with 3 if the output can't be written. A closed pipe, as after `| head`, ends it quietly with 141.
+
+## Promising a minimum
+When loads run short, the nearest neighborhoods get everything. To promise every neighborhood a share of its families, rounded up, give `--min-share`. To promise one place a number, fill in its `minimum`. A neighborhood with both gets the larger.
+
+    tmp/stops example/neighborhoods.csv example/hosts.csv --stops 4 --max-trip 4 --van-load 300 --min-share 50 --extra 1
+
+The summary then has a Shortfall, which is how many more families would have to be served to reach every minimum, and the report ends with:
+
+    Short of their minimums
+      Neighborhood  Minimum  Served  Shortfall
+      North End          30       0         30
+      Islandview         25       0         25
+
+    Cost of the minimums
+      Minimums  Served  Unserved  Shortfall  Average  Longest  Total miles
+      With       1,040       300         55     2.01     3.75     2,088.30
+      Without    1,060       280        100     1.83     3.75     1,943.20
+
+    Gain from each extra stop
+      Stops  Served  Unserved  Shortfall  Average  Longest  Total miles
+          4   1,040       300         55     2.01     3.75     2,088.30
+          5   1,200       140         25     1.85     3.75     2,214.30
+
+      Stop 5 cuts the shortfall by 30, serves 160 more families, and adds 126.00 miles of travel.
+        Open Conant School
+
+"Without" is the plan that the same run gives with no minimums. Keeping a promise may take hosts that serve fewer families, as it does here, even when a stop is added. Capacities, the trip limit and pins never give way to a minimum.
+
+**When not all minimums can be met, travel decides who falls short, so a lower share may spread the loads more evenly.** In the example with `--stops 4 --max-trip 8 --van-load 150`, a share of 75 leaves four neighborhoods with nothing, and a share of 40 is met everywhere.
 
 ## When the hosts are the very best
-If there are 20,000 ways or fewer to choose the unpinned stops from the unpinned hosts, no other choice serves more families, or as many with less travel. To check your own list, leave out the pinned hosts and their stops, and count the rest:
+If there are 20,000 ways or fewer to choose the unpinned stops from the unpinned hosts, no other choice is better. To check your own list, leave out the pinned hosts and their stops, and count the rest:
 
 | Unpinned stops | The plan is the best with up to this many unpinned hosts |
 |-|-|
@@ -55,11 +85,11 @@ If most hosts get a stop, look up the number that get none instead, so 23 stops 
 ## How it plans
 A trip is measured along a street grid, as miles north or south plus miles east or west, and not along real roads.
 
-Starting from the pinned stops, it adds one stop at a time, at the host that helps most. Each time, it alternates between assigning families by least-cost flow and moving each unpinned stop to the weighted median of its users, and settles the stops on the nearest free hosts. It then swaps stops to other hosts while that helps, starting both from the settled hosts and from the earlier ones, and keeps the better plan.
+Starting from the pinned stops, it adds one stop at a time, at the host that helps most. Each time, it alternates between assigning families by least-cost flow and moving each unpinned stop to the weighted median of its users, and settles the stops on the nearest free hosts. It then swaps stops to other hosts while that helps, starting both from the settled hosts and from the earlier ones, and keeps the better plan. With minimums it also runs the whole search without them, and swaps from those hosts if they're better.
 
-Within the limit above, it then goes through every choice of hosts, skipping those that can be shown to be no better. Of equally good choices, it takes one that closes the fewest hosts. Beyond the limit there's only the local search, so a better choice can exist, even one that serves more families.
+Within the limit above, it then goes through every choice of hosts, skipping those that can be shown to be no better. Of equally good choices, it takes one that closes the fewest hosts. Beyond the limit there's only the local search, so a better choice can exist, even one that has less shortfall or serves more families.
 
-On four cores, 8 stops and 2 extra take about 0.2 s for 200 neighborhoods and 16 or 60 hosts, and 3 s for 900 and 150. The time grows steeply with the stops, and 20 of them take about 35 s in that larger city.
+On four cores, 8 stops and 2 extra take about 0.3 s for 200 neighborhoods and 16 or 60 hosts, and 3 to 7 s for 900 and 150. Minimums take two to six times as long, which was at most 23 s in drawn cities of that larger size. The time grows steeply with the stops, and 20 of them take about 30 s in that city with no minimums, and 75 s with them.
 
 ## What's proved, checked and tested
 The proofs start from the neighborhoods and hosts as they were read, and from each trip as it was measured. They cover runs that finish, and don't rule out a panic.
@@ -68,16 +98,17 @@ The proofs start from the neighborhoods and hosts as they were read, and from ea
 - Every family is assigned to one stop or counted as unserved.
 - No stop exceeds its capacity.
 - Nobody is assigned a trip beyond the limit.
-- No assignment to the same stops serves more families, or as many with less travel. So nobody goes without while a stop in reach has room.
+- No assignment to the same stops is better, so none has less shortfall. It follows that nobody goes without while a stop in reach has room, and that no stop takes a neighborhood past its minimum while another in its reach is short.
 
 **Proved of the plans:**
 - Stops are only at listed hosts, no host has two, and every pinned host has one.
 - The plan has as many stops as were asked for, and each extra plan has one more, as far as `--extra` and the hosts go. A number of stops from 1 up is refused only if there are too few hosts or too many pins.
-- The trip limit is the one that was given, and no capacity is above the van load.
-- With 20,000 ways or fewer to choose a plan's hosts, no other choice serves more families, or as many with less travel, however its families are assigned. No choice that's as good closes fewer hosts of the plan with one stop fewer. Both rest on the check above.
+- The trip limit is the one that was given, no capacity is above the van load, and no minimum is below the share.
+- With 20,000 ways or fewer to choose a plan's hosts, no other choice is better, however its families are assigned. No choice that's as good closes fewer hosts of the plan with one stop fewer. Both rest on the check above.
 - The plan that's priced for an extra stop is the one that asking for that many stops gives.
-- An extra stop never serves fewer families, or as many with more travel. That rests on the check above.
-- An extra stop closes a host only if moving any one of the newly opened stops back to it would serve fewer families, or as many with more travel. That rests on the check too.
+- An extra stop never makes the plan worse. That rests on the check above.
+- The "Without" plan is the one that the search gives with every minimum at 0, and however many ways there are, the "With" plan is never worse. The second rests on the check.
+- An extra stop closes a host only if moving any one of the newly opened stops back to it would be worse. That rests on the check too.
 
 **Proved of the search:**
 - Each time a stop is added, the plan is at least as good as the one that comes of moving stops to their medians, settling them and swapping.
@@ -87,10 +118,10 @@ The proofs start from the neighborhoods and hosts as they were read, and from ea
 
 **Proved of the report:**
 - A run that exits with 0, other than for `--help`, has printed the report of those plans and nothing else.
-- Its tables have a row for each stop, each assignment, each neighborhood with unserved families and each priced plan, with that row's own names and figures.
+- Its tables have a row for each stop, each assignment, each neighborhood with unserved families, each one with a shortfall, each priced plan, and the plans with and without minimums, with that row's own names and figures.
 - The served and the unserved add up to all the families. Averages are right to the nearest hundredth, and they and the longest trips cover just the served families.
 - The reason that's picked for unserved families fits the hosts and stops within their reach.
-- Each extra stop's remark gives the difference in families and miles from the plan before. If it gains anything, there's a line for each host to open or close, and for no other.
+- Each extra stop's remark gives the difference in shortfall, families and miles from the plan before. If it gains anything, there's a line for each host to open or close, and for no other.
 - The stops, each neighborhood's assignments, the Open lines and then the Close lines are each in the order of the hosts' rows.
 
 These stop at the tables' cells and the remarks' lines. Laying those out, writing miles as decimals, and the titles, headings and wording are only tested.
@@ -98,4 +129,4 @@ These stop at the tables' cells and the remarks' lines. Laying those out, writin
 **Only tested:**
 - The flow solver's answer always passes the check. It's also compared with trying every assignment, and with a general flow solver.
 - How good the local search's choice of hosts is, which is compared with trying every choice in small cities, and how other ties are broken.
-- Measuring trips, and reading the options and the files, including the pins and the hosts' own capacities.
+- Measuring trips, and reading the options and the files, including the pins, the hosts' own capacities and each neighborhood's minimum.
