@@ -1,7 +1,7 @@
 # Notes
 
 ## Open questions
-None.
+- **Should `--skip` be able to skip a pinned host?** "As if its row weren't there" would drop the pin, but SPEC.md says that pinned stops never move (rule 5), and the ticket for `--skip` doesn't mention pins. So that skip is refused with exit 2, which keeps rules 5 and 12. Staff have to unpin the host for that week, and remember to pin it again. To allow it, rule 5 needs an exception.
 
 ## Rules that must always hold
 1. Every family is assigned to one stop or counted as unserved.
@@ -10,11 +10,12 @@ None.
 4. Stops end up only at listed hosts, one to a host, and there are as many as we asked for.
 5. A pinned stop never moves.
 6. No shortfall is left, no family goes unserved, and no mile is traveled, that a better assignment to the same stops would avoid.
-7. The gain shown for an extra stop is what we get if we ask for that many stops, and an extra stop never makes the plan worse.
+7. The gain shown for an extra stop is what we get if we ask for that many stops with the same skips, and an extra stop never makes the plan worse.
 8. An extra stop moves the others only if that beats just adding it, and never closes a host that would do as well as one that it opens.
-9. If there are 20,000 ways or fewer to choose a plan's unpinned stops from the unpinned hosts, no other choice is better. Each plan is counted by itself, and rules 7 and 8 hold on both sides of that limit and across it.
+9. If there are 20,000 ways or fewer to choose a plan's unpinned stops from the unpinned hosts that aren't skipped, no other choice is better. Each plan is counted by itself, and rules 7 and 8 hold on both sides of that limit and across it.
 10. However many ways there are, a plan is never worse than the one that the same run gives with no minimums.
 11. Nobody goes without while a stop in reach has room.
+12. No plan that's printed or priced has a stop at a skipped host. The stops are chosen as if its row weren't there.
 
 In all of these, the better plan has less shortfall, then more families served, and then less travel. A neighborhood's shortfall is how many more of its families would have to be served to reach its minimum, and a plan's is the sum over every neighborhood, in reach or not. Rules 1 to 5 never give way to a minimum.
 
@@ -32,7 +33,11 @@ In all of these, the better plan has less shortfall, then more families served, 
 - Stops are listed in the order of their hosts' rows: in the table of stops, among one neighborhood's assignments, and among an extra stop's Open lines and its Close lines. Open lines come first.
 - Every stop that's asked for is placed, even if nobody would use it.
 - An extra stop's hosts to open and close are listed only if it cuts the shortfall, serves more families or saves miles.
-- Asking for more stops than there are hosts, or fewer than are pinned, is refused. Extra stops are priced only as far as the hosts go.
+- Asking for more stops than there are hosts left after any skips, or fewer than are pinned, is refused. Extra stops are priced only as far as those hosts go.
+- `--skip` takes a whole name, compared as the sheet's names are, and naming a host twice is the same as once. A name that isn't in the sheet is refused, and so is a pinned host's.
+- A skipped row is still read, and a mistake in either sheet is reported before a mistake in a skip.
+- Skipped hosts are listed after the table of stops, once each, in row order and spelled as in the sheet.
+- Unserved families get the reason "only skipped hosts are within the limit" if some host is within it and all such hosts are skipped, whatever their capacities.
 - Columns may be in any order and any case, and other columns and blank rows are ignored. A row is blank if it has only commas and spaces, and it may be above the header. Every other row needs one cell for each heading.
 - A column that's used can't be there twice. `capacity` and `pinned` have to be there even if they're blank, so that a misspelled heading can't drop a pin.
 - `pinned` is yes, y, true or 1, or else no, n, false, 0 or blank, in any case. Anything else is refused.
