@@ -11,7 +11,13 @@ pub data Neighborhood { name: Text, at: Point, families: Families, minimum: Fami
 // `capacity` is the most families that a stop here can serve. A pinned host always has a stop.
 pub data Host { name: Text, at: Point, capacity: Families, is_pinned: Bool }
 
-pub data City { neighborhoods: List<Neighborhood>, hosts: List<Host>, max_trip: Miles }
+// Stops are chosen from `hosts`. Those that are `skipped` this week are only kept for messages.
+pub data City {
+  neighborhoods: List<Neighborhood>,
+  hosts: List<Host>,
+  skipped: List<Host> = [],
+  max_trip: Miles,
+}
 
 pub fn City.pinned_count(self) -> Size { @hosts.count(host => host.is_pinned) }
 

@@ -159,7 +159,8 @@ fn visible(text: Str) -> Text {
   unicode.words(seen).join(" ")
 }
 
-fn name_key(name: Str) -> Text { unicode.name_key(visible(name)) }
+// Names are the same if their keys are.
+pub fn name_key(name: Str) -> Text { unicode.name_key(visible(name)) }
 
 fn cell(row: Row, column: Str) -> Text { visible(cell_as_written(row, column)) }
 

@@ -8,6 +8,7 @@ import ./input { Percent }
 import ./report
 import ./rules
 import ./search { Outcome }
+import ./skips
 
 type StopCount = Int where it >= 1, "has to be at least 1"
 type ExtraCount = Int where it >= 0, "can't be negative"
@@ -23,6 +24,7 @@ data Options {
   van_load: Families?,     // the most families that the van can supply at one stop
   min_share: Percent = 0,  // the share of its families that each neighborhood is promised
   extra: ExtraCount = 2,   // how many extra stops to work out the gain from
+  skip: List<Text>,        // a host that can't take the van this week, by its whole name
 }
 
 Options is cli.Cli {
@@ -30,7 +32,8 @@ Options is cli.Cli {
   hosts as "HOSTS",
   max_trip as "--max-trip MILES",
   van_load as "--van-load FAMILIES",
-  min_share as "--min-share PERCENT"
+  min_share as "--min-share PERCENT",
+  skip as "--skip HOST"
 }
 
 // Input that can't be planned for, with the message for the user.
@@ -51,14 +54,11 @@ fn read_city(options: Options) -> City {
     every home in result.neighborhoods { 100 * home.minimum >= options.min_share * home.families }
   }
 
-  City {
-    neighborhoods: read_sheet(
-      options.neighborhoods,
-      text => input.neighborhoods(text, options.min_share),
-    ),
-    hosts: read_sheet(options.hosts, text => input.hosts(text, options.van_load)),
-    max_trip: options.max_trip,
-  }
+  neighborhoods =
+    read_sheet(options.neighborhoods, text => input.neighborhoods(text, options.min_share))
+  listed = read_sheet(options.hosts, text => input.hosts(text, options.van_load))
+  hosts = skips.split(listed, options.skip) catch e { fail Refusal { message: e.message() } }
+  City { neighborhoods, hosts: hosts.remaining, skipped: hosts.skipped, max_trip: options.max_trip }
 }
 
 // Returns the outcome that was asked for, and then one for each extra stop, as far as the hosts go.
@@ -103,9 +103,13 @@ fn choose_plans(city: City, stops: StopCount, extra: ExtraCount) -> List<Outcome
   }
 
   if stops > city.hosts.size {
-    fail Refusal {
-      message: "--stops is {stops}, but the list has only {city.hosts.size.with_noun("host")}",
+    shortage = if city.skipped.is_empty() {
+      "the list has only {city.hosts.size.with_noun("host")}"
+    } else {
+      "only {city.hosts.size.with_noun("host remains", "hosts remain")} after --skip"
     }
+
+    fail Refusal { message: "--stops is {stops}, but {shortage}" }
   }
 
   most = stops + min(extra, city.hosts.size - stops)

@@ -1029,3 +1029,76 @@ test "a minimum above its row's families is refused, with its line and column" w
     )
   })
 }
+
+test "a skipped host gets no stop, though it would serve the most" with scenarios {
+  with_tool(() => {
+    command = "homes hosts --stops 1 --max-trip 4"
+    expect printed_hosts(run_command(command).stdout) == ["Library"]
+    output = run_command("{command} --skip library").stdout
+    expect printed_hosts(output) == ["Church"]
+    expect output.ends_with("    Open School\n  No host is left for another stop.\n")
+  })
+}
+
+const four_homes = """
+  name,latitude,longitude,families
+  Bagley,42.364,-83.165,40
+  Corktown,42.411,-83.142,60
+  Delray,42.38,-83.142,20
+  Eliza Howell,42.4,-83.101,20
+  """
+
+const four_hosts = """
+  name,latitude,longitude,capacity,pinned
+  Ash Church,42.37,-83.177,,
+  Birch Pantry,42.418,-83.152,80,
+  Cedar School,42.389,-83.107,,
+  Dale Clinic,42.341,-83.112,80,
+  """
+
+fn expect_refusal(host_sheet: Str, options: Str, message: Str) {
+  with_tool(() => {
+    write_file("homes", four_homes)
+    write_file("hosts", host_sheet)
+    expect run_command("homes hosts --max-trip 5.00 --van-load 100 --extra 2 {options}")
+      == refusal(message)
+  })
+}
+
+test "a skip of a name that isn't in the sheet is refused" with scenarios {
+  expect_refusal(
+    four_hosts,
+    "--stops 1 --skip 'Birch Pantry' --skip Cedar",
+    `can't skip "Cedar", since no host has that name`,
+  )
+}
+
+test "a skip of a pinned host is refused" with scenarios {
+  expect_refusal(
+    four_hosts + "yes",
+    "--stops 1 --skip 'dale clinic'",
+    `can't skip "Dale Clinic", since it's pinned. To skip it, unpin it in the sheet`,
+  )
+}
+
+test "skips have to leave enough hosts for the stops" with scenarios {
+  (more, remain) = each(
+    ("", "2 hosts remain"),
+    ("--skip 'ash church'", "2 hosts remain"),
+    ("--skip 'Birch Pantry'", "1 host remains"),
+    ("--skip 'Birch Pantry' --skip 'Cedar School'", "0 hosts remain"),
+  )
+  expect_refusal(
+    four_hosts,
+    "--stops 3 --skip 'Ash Church' --skip 'Dale Clinic' {more}",
+    "--stops is 3, but only {remain} after --skip",
+  )
+}
+
+test "a mistake in a skipped row is refused" with scenarios {
+  expect_refusal(
+    four_hosts.replace("-83.152,80", "-83.152,closed"),
+    "--stops 1 --skip 'Birch Pantry'",
+    `hosts: line 3: capacity should be a whole number from 0 to 4294967295, but is "closed"`,
+  )
+}

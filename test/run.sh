@@ -20,3 +20,4 @@ grep -q 'the output is incomplete' err
 
 "$PROGRAM" --help > out
 grep -q -- '--max-trip MILES' out
+grep -q -- '--skip HOST' out

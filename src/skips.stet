@@ -1,0 +1,33 @@
+// Sets aside the hosts that can't take the van this week, before any stops are chosen.
+import ./city { Host }
+import ./input { name_key }
+
+// The name is as it was given if it isn't listed, and as the sheet spells it if it's pinned.
+pub type Problem = not_listed(Text) | pinned(Text)
+
+pub fn Problem.message(self) -> Text {
+  match self {
+    :not_listed(name) => "can't skip \"{name}\", since no host has that name"
+    :pinned(name) => "can't skip \"{name}\", since it's pinned. To skip it, unpin it in the sheet"
+  }
+}
+
+pub data Split { remaining: List<Host>, skipped: List<Host> }
+
+// Both lists keep the order of the rows.
+pub fn split(listed: [Host], names: [Text]) -> Split {
+  listed_keys = Set.of(listed.map(host => name_key(host.name)))
+  for name in names {
+    if not listed_keys.has(name_key(name)) { fail Problem.not_listed(name) }
+  }
+
+  keys = Set.of(names.map(name => name_key(name)))
+  skipped = listed.filter(host => keys.has(name_key(host.name)))
+
+  // A pinned host always has a stop and a skipped one never does, so no plan could do both.
+  for host in skipped {
+    if host.is_pinned { fail Problem.pinned(host.name) }
+  }
+
+  Split { remaining: listed.filter(host => not keys.has(name_key(host.name))), skipped }
+}
