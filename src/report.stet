@@ -7,10 +7,11 @@ import ./geo
 import ./plan { Plan }
 import ./rules
 
-table Obstacle     | explanation: Str {
-  no_host_in_reach | "no listed host is within the limit"
-  no_stop_in_reach | "no stop is within the limit"
-  stops_are_full   | "the stops within the limit are full"
+table Obstacle      | explanation: Str {
+  no_host_in_reach  | "no listed host is within the limit"
+  hosts_are_skipped | "only skipped hosts are within the limit"
+  no_stop_in_reach  | "no stop is within the limit"
+  stops_are_full    | "the stops within the limit are full"
 }
 
 // `header` is empty if the rows have labels of their own.
@@ -25,12 +26,14 @@ pub fn describe(chosen: Plan) -> Text {
   claim result
     == summary(chosen).text()
       + further_section(stops(chosen))
+      + further_section(skipped_hosts(chosen.city))
       + further_section(assignments(chosen))
       + further_section(unserved(chosen))
       + further_section(short_of_minimums(chosen))
 
   var text = summary(chosen).text()
   text += further_section(stops(chosen))
+  text += further_section(skipped_hosts(chosen.city))
   text += further_section(assignments(chosen))
   text += further_section(unserved(chosen))
   text += further_section(short_of_minimums(chosen))
@@ -119,6 +122,18 @@ fn stop_row(chosen: Plan, stop: Size) -> List<Text> {
   ]
 }
 
+fn skipped_hosts(city: City) -> Table {
+  claim result.rows.size == city.skipped.size
+  claim every position, host in city.skipped { result.rows[position] == [host.name] }
+
+  Table {
+    title: "Skipped hosts",
+    header: [],
+    alignments: [:left],
+    rows: city.skipped.map(host => [host.name]),
+  }
+}
+
 fn assignments(chosen: Plan) -> Table {
   spec listed = by_rows(chosen)
   claim result.rows.size == listed.size
@@ -191,14 +206,21 @@ fn unserved_row(chosen: Plan, neighborhood: Size) -> List<Text> {
 
 fn obstacle(chosen: Plan, home: Neighborhood) -> Obstacle {
   spec limit = chosen.city.max_trip
-  claim (result == :no_host_in_reach)
-    == every host in chosen.city.hosts { geo.trip(home.at, host.at) > limit }
+  spec reaches_remaining = any host in chosen.city.hosts { geo.trip(home.at, host.at) <= limit }
+  spec reaches_skipped = any host in chosen.city.skipped { geo.trip(home.at, host.at) <= limit }
+  claim (result == :no_host_in_reach) == (not reaches_remaining and not reaches_skipped)
+  claim (result == :hosts_are_skipped) == (not reaches_remaining and reaches_skipped)
   claim (result == :stops_are_full)
     == any host in chosen.stops { geo.trip(home.at, chosen.city.hosts[host].at) <= limit }
 
   in_reach = chosen.city.hosts.map(host => geo.trip(home.at, host.at) <= chosen.city.max_trip)
   if chosen.stops.any(host => in_reach[host]) { return :stops_are_full }
-  if in_reach.has(true) { :no_stop_in_reach } else { :no_host_in_reach }
+  if in_reach.has(true) { return :no_stop_in_reach }
+  if chosen.city.skipped.any(host => geo.trip(home.at, host.at) <= chosen.city.max_trip) {
+    :hosts_are_skipped
+  } else {
+    :no_host_in_reach
+  }
 }
 
 fn short_of_minimums(chosen: Plan) -> Table {

@@ -56,6 +56,22 @@ test "stops are listed in the order of the hosts' rows, whatever order they were
     == ["Open host 3 0", "Open host 1 0", "Open host 2 0", "Close host 30 0", "Close host 20 0"]
 }
 
+test "skipped hosts are the reason only if no other host is in reach" {
+  city = City {
+    neighborhoods: [home(0, 9), home(10, 9), home(20, 9), home(21, 9)],
+    hosts: [host(1, 5), host(11, 5)],
+    skipped: [host(0, 50), host(10, 50), host(18, 0)],
+    max_trip: 2,
+  }
+
+  expect unserved(Plan.new(Frozen.of(city), [0])).rows == [
+    ["home 0 0", "4", "the stops within the limit are full"],
+    ["home 10 0", "9", "no stop is within the limit"],
+    ["home 20 0", "9", "only skipped hosts are within the limit"],
+    ["home 21 0", "9", "no listed host is within the limit"],
+  ]
+}
+
 test "there's no average or longest trip if nobody is served" {
   expect average_trip([]) == "-" and longest_trip([]) == "-"
 }
@@ -63,6 +79,8 @@ test "there's no average or longest trip if nobody is served" {
 test "a name can't send control codes to the terminal" {
   var city = City { neighborhoods: [home(0, 1)], hosts: [host(0, 1)], max_trip: 2 }
   city.hosts[0].name = "a\u{1b}[2Jb"
+  city.skipped = [host(1, 1)]
+  city.skipped[0].name = "c\u{1b}[2Jd"
   opened = Plan.new(Frozen.of(city), [0])
   expect not describe(opened).contains("\u{1b}")
   expect not gains([Plan.new(Frozen.of(city), []), opened]).contains("\u{1b}")
