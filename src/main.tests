@@ -1,5 +1,6 @@
 // These tests run the real main on a simulated machine.
 import server/scenarios { CommandResult, run_command, start_command, write_file }
+import ./city { Host }
 import ./geo { Point }
 import ./towns
 
@@ -101,6 +102,11 @@ fn coordinates(at: Point) -> Text {
   "{(F64(at.latitude) / 1e6).to_fixed(6)},{(F64(at.longitude) / 1e6).to_fixed(6)}"
 }
 
+fn host_row(name: Str, host: Host) -> Text {
+  "{name},{coordinates(host.at)},{host.capacity},{host.is_pinned}\n"
+}
+
+// Each skipped host's row goes above that of the host with its position, or else at the end.
 fn write_sheets(city: City) {
   var home_sheet = "name,latitude,longitude,families,minimum\nEmpty,0,0,0,\n"
   for position, home in city.neighborhoods {
@@ -108,12 +114,24 @@ fn write_sheets(city: City) {
   }
 
   var host_sheet = "name,latitude,longitude,capacity,pinned\n"
-  for position, host in city.hosts {
-    host_sheet.add("H{position},{coordinates(host.at)},{host.capacity},{host.is_pinned}\n")
+  for position in 0..max(city.hosts.size, city.skipped.size) {
+    if city.skipped.get(position) is some(host) { host_sheet.add(host_row("S{position}", host)) }
+    if city.hosts.get(position) is some(host) { host_sheet.add(host_row("H{position}", host)) }
   }
 
   write_file("homes", home_sheet)
   write_file("hosts", host_sheet)
+}
+
+// Adds hosts that a plan would want, since they have room for everyone and are where families live.
+fn add_skipped_hosts(edit city: City) {
+  for home in city.neighborhoods.first_items(3) {
+    city.skipped.push(Host { name: "", at: home.at, capacity: 1000, is_pinned: false })
+  }
+}
+
+fn skip_options(city: City) -> Text {
+  List.filled_by(city.skipped.size, position => "--skip S{position}").join(" ")
 }
 
 // Returns the words on each line of the section that begins like this, below its first line.
@@ -137,9 +155,10 @@ fn printed_totals(output: Str) -> List<Text> {
 test "an extra stop's row and changes are what we get by asking for it" with scenarios {
   var city = towns.random_city(u64(each(0..60)), max_homes: 8, max_hosts: 6, max_families: 9)
   if each(false, true) { city.max_trip = 0 }  // Every plan then has the same total miles.
+  if each(false, true) { add_skipped_hosts(edit city) }
   with_tool(() => {
     write_sheets(city)
-    command = "homes hosts --max-trip {city.max_trip} --extra 1"
+    command = "homes hosts --max-trip {city.max_trip} --extra 1 {skip_options(city)}"
     for stops in max(city.pinned_count(), 1)..city.hosts.size {
       before = run_command("{command} --stops {stops}").stdout
       after = run_command("{command} --stops {stops + 1}").stdout
@@ -181,6 +200,35 @@ test "the row without minimums is the plan that's printed when there are none" w
     without = printed_rows(promised, "Cost")[2]
     expect without[1..3] + without[4..] == printed_rows(plain, "Gain")[1][1..]
   })
+}
+
+fn expect_same_as_deleting(city: City, options: Str) {
+  with_tool(() => {
+    command = "homes hosts --max-trip {city.max_trip} {options}"
+    write_sheets(City { ..city, skipped: [] })
+    deleted = run_command(command)
+    write_sheets(city)
+    skipped = run_command("{command} {skip_options(city)}")
+    expect deleted.exit_code == 0 and skipped.exit_code == 0
+
+    // Only the report's two new parts differ.
+    names = List.filled_by(city.skipped.size, position => "  S{position}\n").join("")
+    rest = skipped.stdout.replace("\nSkipped hosts\n{names}", "")
+    expect rest.replace("only skipped hosts are", "no listed host is") == deleted.stdout
+  })
+}
+
+test "skipping hosts gives the plans that deleting their rows does" with scenarios {
+  var city = towns.random_city(u64(each(0..60)), max_homes: 8, max_hosts: 6, max_families: 9)
+  add_skipped_hosts(edit city)
+  expect_same_as_deleting(city, "--stops {max(city.pinned_count(), 1)} --extra 9")
+}
+
+// There are few enough ways to choose 3 of 50 hosts, but not of 53.
+test "skipped hosts don't count toward the ways to choose" with scenarios {
+  var city = towns.tight_city(u64(each(0..10)), home_count: 12, host_count: 50)
+  add_skipped_hosts(edit city)
+  expect_same_as_deleting(city, "--stops 3 --extra 1")
 }
 
 test "a blank capacity needs --van-load" with scenarios {

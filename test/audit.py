@@ -26,10 +26,11 @@ def write_sheet(path, columns, rows):
             print(*row, sep=",", file=sheet)
 
 
-def run(stops, limit, van_load, share):
+def run(stops, limit, van_load, share, skipped):
     """Returns the rows of each section of the report, by the first word of its title."""
     options = f"--stops {stops} --max-trip {limit} --van-load {van_load} --min-share {share}".split()
     command = [os.environ["PROGRAM"], "homes.csv", "hosts.csv", *options]
+    command += [f"--skip={host.lower()}" for host in reversed(skipped)]
     sections = {}
     for section in subprocess.check_output(command, text=True).split("\n\n"):
         title, *rows = section.splitlines()
@@ -66,8 +67,20 @@ def audit_minimums(report, minimum, served, at, limit):
     return sum(short.values())
 
 
+def reason(reached, stops, skipped):
+    """Says why a neighborhood that reaches these hosts has unserved families."""
+    if not reached:
+        return "no listed host is within the limit"
+    if reached <= set(skipped):
+        return "only skipped hosts are within the limit"
+    if reached.isdisjoint(stops):
+        return "no stop is within the limit"
+    return "the stops within the limit are full"
+
+
 def audit(
-    home_count, host_count, most_families, area, stops, limit, van_load, pinned=("H3", "H7"), share=0
+    home_count, host_count, most_families, area, stops, limit, van_load,
+    pinned=("H3", "H7"), share=0, skipped=(),
 ):
     rng = random.Random(1)
     families = {f"N{i}": rng.randint(0, most_families) for i in range(home_count)}
@@ -79,7 +92,7 @@ def audit(
         "capacity,pinned",
         [(name, *at[name], capacity[name], name in pinned) for name in capacity],
     )
-    report = run(stops, limit, van_load, share)
+    report = run(stops, limit, van_load, share, skipped)
 
     served, loads, travel, longest = Counter(), Counter(), 0, 0
     for home, count, trip, host in report["Assignments"][1:]:
@@ -98,9 +111,14 @@ def audit(
         room[host] = number(most) - loads[host]
     assert len(room) == stops and min(room.values()) >= 0
     assert {*pinned, *loads} <= set(room)
+    assert report.get("Skipped", []) == [[host] for host in skipped]
+    assert set(skipped).isdisjoint(room)
+    assert not any(row[0] == f"Open {host}" for row in report["Stop"] for host in skipped)
 
     unserved = Counter()
-    for home, count, _ in report.get("Unserved", [])[1:]:
+    for home, count, why in report.get("Unserved", [])[1:]:
+        reached = {host for host in capacity if miles(at[home], at[host]) <= limit}
+        assert why == reason(reached, room, skipped), home
         unserved[home] += number(count)
         assert all(room[host] == 0 or miles(at[home], at[host]) > limit for host in room), home
     assert served + unserved == +Counter(families)
@@ -144,3 +162,8 @@ audit(900, 150, most_families=20, area=DETROIT, stops=8, limit=5, van_load=700, 
 audit(200, 16, most_families=40, area=DETROIT, stops=8, limit=5, van_load=300, pinned=[], share=50)
 audit(300, 30, 2**32 - 1, area=EARTH, stops=8, limit=25000, van_load=3_400_000_000, share=100)
 audit(300, 30, 10**8, area=EARTH, stops=8, limit=25000, van_load=1_000_000_000, share=33)
+
+# With most of the hosts skipped, so that some neighborhoods reach no others.
+CLOSED = [f"H{i}" for i in range(150) if i % 4 != 3]
+audit(900, 150, most_families=20, area=DETROIT, stops=8, limit=2, van_load=500, skipped=CLOSED)
+audit(200, 60, 40, area=DETROIT, stops=6, limit=3, van_load=400, share=50, skipped=CLOSED[:45])
