@@ -54,6 +54,17 @@ fn read_city(options: Options) -> City {
     every home in result.neighborhoods { 100 * home.minimum >= options.min_share * home.families }
   }
 
+  // Stops are chosen from all that's left after the skips, which include no pinned host.
+  claim if succeeds {
+    any skips.split(_, names) returned hosts {
+      names == options.skip and result.hosts == hosts.remaining and result.skipped == hosts.skipped
+    }
+  }
+
+  claim if succeeds {
+    every host in result.hosts { not skips.is_named(host, options.skip) }
+  }
+
   neighborhoods =
     read_sheet(options.neighborhoods, text => input.neighborhoods(text, options.min_share))
   listed = read_sheet(options.hosts, text => input.hosts(text, options.van_load))
@@ -70,6 +81,11 @@ fn choose_plans(city: City, stops: StopCount, extra: ExtraCount) -> List<Outcome
       and every added, found in result {
         found.chosen.city == Frozen.of(city) and found.chosen.stops.size == stops + added
       }
+  }
+
+  // The plans without minimums have the same hosts to choose from.
+  claim if succeeds {
+    every found in result { found.without.city.hosts == city.hosts }
   }
 
   // Each has the best hosts, if there are few enough ways to choose them.
@@ -158,6 +174,15 @@ fn main() -> u8 {
       stops == options.stops
         and extra == options.extra
         and any read_city(given) returned found { identical(given, options) and found == city }
+    }
+  }
+
+  // No plan that's printed or priced has a stop at a skipped host.
+  claim before whole_report(outcomes, _) {
+    any cli.read<Options>(_, _, _, _, _) returned options {
+      every found in outcomes {
+        skips.avoids(found.chosen, options.skip) and skips.avoids(found.without, options.skip)
+      }
     }
   }
 
