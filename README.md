@@ -30,12 +30,34 @@ Stops are listed in the order of the hosts' rows. Unpinned stops may move when o
 | `--van-load FAMILIES` | The most families that the van can supply at one stop. |
 | `--min-share PERCENT` | The share of its families that each neighborhood is promised, as a whole number from 0 to 100. The default is 0. |
 | `--extra N` | How many extra stops to price. The default is 2. |
+| `--skip HOST` | A host that can't take the van this week. Give it once for each such host. |
 
 Both files are UTF-8 CSV with a header row, and coordinates are in decimal degrees.
 - **Neighborhoods** have `name`, `latitude`, `longitude` and `families`, and may have `minimum`, which is blank or a whole number up to the row's families.
 - **Hosts** have `name`, `latitude`, `longitude`, `capacity` and `pinned`. A stop serves at most its host's capacity or one van load, whichever is smaller, and a blank capacity means one van load. A host with `yes` under `pinned` always gets a stop.
 
 It exits with 0 for a plan, even one that leaves families unserved or falls short of a minimum, with 2 for a mistake in the options or the files, and with 3 if the output can't be written. A closed pipe, as after `| head`, ends it quietly with 141.
+
+## Skipping a host for one week
+When a host can't take the van, leave its row in the sheet and give its whole name to `--skip`. Case, runs of spaces and invisible characters don't matter, and neither does naming it twice.
+
+    tmp/stops example/neighborhoods.csv example/hosts.csv --stops 4 --max-trip 4 --van-load 300 --skip "Gratiot Hall" --skip "conant school"
+
+Every plan is chosen as if those rows weren't there, though a mistake in one is still refused. The report lists them below the stops, and says who can reach no other host, so that you know whom to call:
+
+    Skipped hosts
+      Conant School
+      Gratiot Hall
+    ...
+    Unserved
+      Neighborhood  Families  Why
+      Brightmoor          60  the stops within the limit are full
+      Bagley              70  no stop is within the limit
+      Banglatown         130  only skipped hosts are within the limit
+      Osborn             150  only skipped hosts are within the limit
+      Islandview          50  no stop is within the limit
+
+A skip is refused, with exit 2, if the name isn't in the sheet or too few hosts remain for `--stops`. **A pinned host can't be skipped,** since a pinned stop never moves. To skip one, unpin it in the sheet for that week.
 
 ## Promising a minimum
 When loads run short, the nearest neighborhoods get everything. To promise every neighborhood a share of its families, rounded up, give `--min-share`. To promise one place a number, fill in its `minimum`. A neighborhood with both gets the larger.
@@ -67,7 +89,7 @@ The summary then has a Shortfall, which is how many more families would have to 
 **When not all minimums can be met, travel decides who falls short, so a lower share may spread the loads more evenly.** In the example with `--stops 4 --max-trip 8 --van-load 150`, a share of 75 leaves four neighborhoods with nothing, and a share of 40 is met everywhere.
 
 ## When the hosts are the very best
-If there are 20,000 ways or fewer to choose the unpinned stops from the unpinned hosts, no other choice is better. To check your own list, leave out the pinned hosts and their stops, and count the rest:
+If there are 20,000 ways or fewer to choose the unpinned stops from the unpinned hosts, no other choice is better. To check your own list, leave out the skipped hosts, the pinned hosts and their stops, and count the rest:
 
 | Unpinned stops | The plan is the best with up to this many unpinned hosts |
 |-|-|
@@ -100,6 +122,13 @@ The proofs start from the neighborhoods and hosts as they were read, and from ea
 - Nobody is assigned a trip beyond the limit.
 - No assignment to the same stops is better, so none has less shortfall. It follows that nobody goes without while a stop in reach has room, and that no stop takes a neighborhood past its minimum while another in its reach is short.
 
+**Proved of skips:**
+- No plan that's printed or priced has a stop at a skipped host, and that includes the "Without" plan.
+- The skipped hosts are just those that were named, and the search is given all the others, in the order of their rows. What follows holds with skips too, where "the hosts" are those others.
+- The names are refused if and only if one isn't a listed host's or is a pinned host's, so a skip never drops a pin.
+
+Which spellings count as the same name is only tested. So is that the plans match those from deleting the rows, down to ties and beyond 20,000 ways.
+
 **Proved of the plans:**
 - Stops are only at listed hosts, no host has two, and every pinned host has one.
 - The plan has as many stops as were asked for, and each extra plan has one more, as far as `--extra` and the hosts go. A number of stops from 1 up is refused only if there are too few hosts or too many pins.
@@ -118,11 +147,11 @@ The proofs start from the neighborhoods and hosts as they were read, and from ea
 
 **Proved of the report:**
 - A run that exits with 0, other than for `--help`, has printed the report of those plans and nothing else.
-- Its tables have a row for each stop, each assignment, each neighborhood with unserved families, each one with a shortfall, each priced plan, and the plans with and without minimums, with that row's own names and figures.
+- Its tables have a row for each stop, each skipped host, each assignment, each neighborhood with unserved families, each one with a shortfall, each priced plan, and the plans with and without minimums, with that row's own names and figures.
 - The served and the unserved add up to all the families. Averages are right to the nearest hundredth, and they and the longest trips cover just the served families.
-- The reason that's picked for unserved families fits the hosts and stops within their reach.
+- The reason that's picked for unserved families fits the hosts, skipped hosts and stops within their reach.
 - Each extra stop's remark gives the difference in shortfall, families and miles from the plan before. If it gains anything, there's a line for each host to open or close, and for no other.
-- The stops, each neighborhood's assignments, the Open lines and then the Close lines are each in the order of the hosts' rows.
+- The stops, the skipped hosts, each neighborhood's assignments, the Open lines and then the Close lines are each in the order of the hosts' rows.
 
 These stop at the tables' cells and the remarks' lines. Laying those out, writing miles as decimals, and the titles, headings and wording are only tested.
 
