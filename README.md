@@ -122,25 +122,32 @@ The proofs start from the neighborhoods and hosts as they were read, and from ea
 - Nobody is assigned a trip beyond the limit.
 - No assignment to the same stops is better, so none has less shortfall. It follows that nobody goes without while a stop in reach has room, and that no stop takes a neighborhood past its minimum while another in its reach is short.
 
+Wherever a rule below calls a plan better or worse, its proof rests on that check.
+
 **Proved of skips:**
 - No plan that's printed or priced has a stop at a skipped host, and that includes the "Without" plan.
-- The skipped hosts are just those that were named, and the search is given all the others, in the order of their rows. What follows holds with skips too, where "the hosts" are those others.
-- The names are refused if and only if one isn't a listed host's or is a pinned host's, so a skip never drops a pin.
+- Only the hosts that you name are skipped. Stops are chosen from all the others, which keep the order of their rows.
+- A name is refused just when it isn't in the sheet or its host is pinned, so a skip never drops a pin.
 
-Which spellings count as the same name is only tested. So is that the plans match those from deleting the rows, down to ties and beyond 20,000 ways.
+Two things are only tested: which spellings count as the same name, and that skipping a host gives exactly the plans that deleting its row does.
 
-**Proved of the plans:**
+**Proved of the plans,** where "the hosts" are those that aren't skipped:
 - Stops are only at listed hosts, no host has two, and every pinned host has one.
 - The plan has as many stops as were asked for, and each extra plan has one more, as far as `--extra` and the hosts go. A number of stops from 1 up is refused only if there are too few hosts or too many pins.
 - The trip limit is the one that was given, no capacity is above the van load, and no minimum is below the share.
-- With 20,000 ways or fewer to choose a plan's hosts, no other choice is better, however its families are assigned. No choice that's as good closes fewer hosts of the plan with one stop fewer. Both rest on the check above.
+- With 20,000 ways or fewer to choose a plan's hosts, no other choice is better, however its families are assigned.
 - The plan that's priced for an extra stop is the one that asking for that many stops gives.
-- An extra stop never makes the plan worse. That rests on the check above.
-- The "Without" plan is the one that the search gives with every minimum at 0, and however many ways there are, the "With" plan is never worse. The second rests on the check.
-- An extra stop closes a host only if moving any one of the newly opened stops back to it would be worse. That rests on the check too.
+- An extra stop never makes the plan worse.
+- The "Without" plan is the one that the search gives with every minimum at 0, and however many ways there are, the "With" plan is never worse.
 
-**Proved of the search:**
-- Each time a stop is added, the plan is at least as good as the one that comes of moving stops to their medians, settling them and swapping.
+**Proved of the step that adds a stop:**
+- It closes a host only if moving any one of the newly opened stops back there would be worse.
+- With 20,000 ways or fewer, no equally good choice closes fewer hosts.
+- Its plan is at least as good as the one that comes of moving stops to their medians, settling them and swapping.
+
+With no minimums, those three are proved of the plans in the report too. With minimums, it's only tested that the report uses this step's plans.
+
+**Proved of moving the stops:**
 - The step that moves a stop puts it at a weighted median of its users, and the moving ends only when no such step would help an unpinned stop. Listing a stop's users, and the flows and scores of the choices that the local search merely tries, are only tested.
 - Each unpinned stop in turn settles on the nearest host that has no other stop.
 - The weighted median of positions along a line makes the total distance to them shortest.
@@ -159,3 +166,4 @@ These stop at the tables' cells and the remarks' lines. Laying those out, writin
 - The flow solver's answer always passes the check. It's also compared with trying every assignment, and with a general flow solver.
 - How good the local search's choice of hosts is, which is compared with trying every choice in small cities, and how other ties are broken.
 - Measuring trips, and reading the options and the files, including the pins, the hosts' own capacities and each neighborhood's minimum.
+- That every row that's read is passed on to the planning, and the message and exit code of each refusal.
