@@ -1425,3 +1425,51 @@ test "the plans with and without minimums both leave out a skipped host" with sc
     stdout,
   )
 }
+
+const three_homes = """
+  name,latitude,longitude,families
+  Brightmoor,42.393,-83.249,140
+  Warrendale,42.348,-83.229,160
+  Grandmont,42.39,-83.211,60
+  """
+
+const three_hosts = """
+  name,latitude,longitude,capacity,pinned
+  Ash Church,42.401,-83.244,,
+  Birch Pantry,42.358,-83.223,,
+  Cedar School,42.379,-83.204,,
+  """
+
+fn expect_bad_sheet(home_sheet: Str, host_sheet: Str, message: Str) {
+  with_tool(() => {
+    write_file("homes", home_sheet)
+    write_file("hosts", host_sheet)
+    expect run_command("homes hosts --stops 2 --max-trip 4.00 --van-load 300 --extra 0")
+      == refusal(message)
+  })
+}
+
+const stray_quote =
+  "a cell has a line break and enough commas for a row, so look for a stray quote mark"
+
+test "ditto marks that would swallow a neighborhood are refused" with scenarios {
+  home_sheet = """
+    name,latitude,longitude,families,notes
+    Brightmoor,42.393,-83.249,140,call first
+    Warrendale,42.348,-83.229,160,"
+    Grandmont,42.39,-83.211,60,"
+    """
+
+  expect_bad_sheet(home_sheet, three_hosts, "homes: line 3: {stray_quote}")
+}
+
+test "ditto marks that would move a host and drop its pin are refused" with scenarios {
+  host_sheet = """
+    name,notes,latitude,longitude,capacity,pinned
+    Ash Church,side door,42.401,-83.244,,
+    Birch Pantry,",42.358,-83.223,,yes
+    Cedar School,",42.379,-83.204,,
+    """
+
+  expect_bad_sheet(three_homes, host_sheet, "hosts: line 3: {stray_quote}")
+}
