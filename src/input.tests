@@ -177,3 +177,29 @@ test "the column of minimums is read like the others, and only for neighborhoods
     == `line 1: there's more than one "minimum" column`
   expect host_error("minimum,minimum,{host_header}x,y,A,0,0,1,") == "accepted"
 }
+
+// Returns how many places are read, or none if the sheet is refused.
+fn count_places(is_of_hosts: Bool, text: Str) -> Int? {
+  (if is_of_hosts { hosts(text, 9).size } else { neighborhoods(text).size }) catch _ { none }
+}
+
+test "no row is lost, wherever two stray quote marks are" {
+  is_of_hosts = each(false, true)
+  sheet = """
+    note,name,latitude,longitude,families,capacity,pinned,note
+    x,A,1,2,3,4,yes,x
+    x,B,5,6,7,8,no,x
+    x,C,9,8,7,6,yes,x
+    """
+
+  var rows = sheet.lines().map(line => line.split(',').map(value => "{value}"))
+  (upper, left, right) = (each(0..3), each(0..8), each(0..8))
+  lower = each(upper + 1..4)
+  if each(false, true) { rows[upper][left].clear() }
+  if each(false, true) { rows[lower][right].clear() }
+  rows[upper][left].insert(0, "\"")
+  rows[lower][right].add("\"")
+
+  text = rows.map(row => row.join(",")).join(each("\n", "\r\n"))
+  expect count_places(is_of_hosts, text) is none | some(3)
+}
