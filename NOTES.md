@@ -16,6 +16,7 @@
 10. However many ways there are, a plan is never worse than the one that the same run gives with no minimums.
 11. Nobody goes without while a stop in reach has room.
 12. No plan that's printed or priced has a stop at a skipped host. The stops are chosen as if its row weren't there.
+13. A whole row is never lost inside another row's cell.
 
 In all of these, the better plan has less shortfall, then more families served, and then less travel. A neighborhood's shortfall is how many more of its families would have to be served to reach its minimum, and a plan's is the sum over every neighborhood, in reach or not. Rules 1 to 5 never give way to a minimum.
 
@@ -39,6 +40,7 @@ In all of these, the better plan has less shortfall, then more families served, 
 - Skipped hosts are listed after the table of stops, once each, in row order and spelled as in the sheet.
 - Unserved families get the reason "only skipped hosts are within the limit" if some host is within it and all such hosts are skipped, whatever their capacities.
 - Columns may be in any order and any case, and other columns and blank rows are ignored. A row is blank if it has only commas and spaces, and it may be above the header. Every other row needs one cell for each heading.
+- A stray quote mark is looked for before any other mistake in its row, and in the header too. Blank headings count toward the commas that a row needs, and a line break is an LF or a CR.
 - A column that's used can't be there twice. `capacity` and `pinned` have to be there even if they're blank, so that a misspelled heading can't drop a pin.
 - `pinned` is yes, y, true or 1, or else no, n, false, 0 or blank, in any case. Anything else is refused.
 - A file needs at least one row. Its names can't be blank or repeated, whatever their case.

@@ -36,6 +36,10 @@ Both files are UTF-8 CSV with a header row, and coordinates are in decimal degre
 - **Neighborhoods** have `name`, `latitude`, `longitude` and `families`, and may have `minimum`, which is blank or a whole number up to the row's families.
 - **Hosts** have `name`, `latitude`, `longitude`, `capacity` and `pinned`. A stop serves at most its host's capacity or one van load, whichever is smaller, and a blank capacity means one van load. A host with `yes` under `pinned` always gets a stop.
 
+**A stray quote mark could swallow a row,** as two ditto marks (`"`) in a column of notes do. So a cell anywhere in either sheet is refused if it has a line break and enough commas for a row, which is one fewer than the headings, or more. The message gives the line where its row starts. A real note like that is refused too, so take out its line breaks or some commas. Other cells may have line breaks or commas, so a swallowed row that was short of cells can go unnoticed.
+
+**A file that's cut off inside its last number can't be noticed.** If `30` ends as `3`, it's read as 3.
+
 It exits with 0 for a plan, even one that leaves families unserved or falls short of a minimum, with 2 for a mistake in the options or the files, and with 3 if the output can't be written. A closed pipe, as after `| head`, ends it quietly with 141.
 
 ## Skipping a host for one week

@@ -58,8 +58,10 @@ fn read_places<T: Owned>(
   // `csv.named_reader` would refuse blank rows and repeated headings, which are to be ignored.
   var reader = csv.reader(text, ',')
   if not next_filled_row(edit reader) { fail Mistake { line: 1, message: "the file is blank" } }
-  headings = reader.row.map(heading => name_key(heading))
-  header = Row { line: reader.line, headings, cells: headings }
+  written = copy reader.row
+  headings = written.map(heading => name_key(heading))
+  header = Row { line: reader.line, headings, cells: written }
+  refuse_swallowed_rows(header)
   require_columns(header, ["name", "latitude", "longitude"])
   require_columns(header, other_columns)
   require_columns(header, optional_columns.filter(column => has_column(header, column)))
@@ -67,6 +69,7 @@ fn read_places<T: Owned>(
   var places = List<T>(), lines_by_name = Map<Text, Size>()
   while next_filled_row(edit reader) {
     row = Row { line: reader.line, headings, cells: reader.row }
+    refuse_swallowed_rows(row)
     if row.cells.size != headings.size {
       fail malformed(csv.ParseError { line: row.line, kind: :wrong_cell_count })
     }
@@ -95,6 +98,19 @@ fn next_filled_row(edit reader: csv.Reader) -> Bool {
   }
 
   false
+}
+
+// Two stray quote marks, such as ditto marks, make one cell of all that's between them. If they're
+// in the same column, the row still has a cell for each heading.
+fn refuse_swallowed_rows(row: Row) {
+  for value in row.cells {
+    if (value.has('\n') or value.has('\r')) and value.count(",") >= row.headings.size - 1 {
+      fail mistake(
+        row,
+        "a cell has a line break and enough commas for a row, so look for a stray quote mark",
+      )
+    }
+  }
 }
 
 fn require_columns(header: Row, columns: [Str]) {

@@ -203,3 +203,20 @@ test "no row is lost, wherever two stray quote marks are" {
   text = rows.map(row => row.join(",")).join(each("\n", "\r\n"))
   expect count_places(is_of_hosts, text) is none | some(3)
 }
+
+test "a cell is refused just when it has a line break and enough commas for a row" {
+  (commas, gap) = (each(0..=6), each(" ", "\n", "\r\n", "\r"))
+  note = "\"{gap}{",".repeat(commas)}\""
+  is_refused = gap != " " and commas >= 4
+  message = "a cell has a line break and enough commas for a row, so look for a stray quote mark"
+
+  // The row above it takes two lines.
+  expect home_error("note,{home_header}\"x\ny\",A,0,0,1\n{note},B,0,0,1")
+    == if is_refused { "line 4: {message}" } else { "accepted" }
+  expect home_error("\n{note},{home_header}x,A,0,0,1")
+    == if is_refused { "line 2: {message}" } else { "accepted" }
+}
+
+test "a stray quote mark is named, though it also leaves a row with the wrong number of cells" {
+  expect host_error(host_header + "\"A,0,0,1,\nB,0,0,1,\"").ends_with("stray quote mark")
+}
