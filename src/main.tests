@@ -1704,3 +1704,47 @@ test "a sixth stop that a better five would make needless comes with a warning" 
     )
   })
 }
+
+fn count_ways(total: Int, count: Int) -> Int {
+  var ways = 1
+  for chosen in 0..count { ways = ways * (total - chosen) / (chosen + 1) }
+  ways
+}
+
+// The ways rise and then fall, so the plans may cross the limit in either direction, or in both.
+test "the last line covers just the plans that have over 20,000 ways to choose" with scenarios {
+  (unpinned, pinned) = each((16, 1), (17, 0), (18, 2))
+  (stops, extra) = (pinned + each(6, 8, 9, 12), each(0, 1, 20))
+  var city = City {
+    neighborhoods: [towns.home(0, 9)],
+    hosts: List.filled_by(unpinned + pinned, at => towns.host(at, 9, is_pinned: at >= unpinned)),
+    max_trip: 3,
+  }
+
+  add_skipped_hosts(edit city)
+  var unsure = List<Int>()
+  for count in stops..=min(stops + extra, city.hosts.size) {
+    if count_ways(unpinned, count - pinned) > 20_000 { unsure.push(count) }
+  }
+
+  with_tool(() => {
+    write_sheets(city)
+    options = "--stops {stops} --extra {extra} --max-trip 3 {skip_options(city)}"
+    outcome = run_command("homes hosts {options}")
+    expect outcome.exit_code == 0
+    if unsure.is_empty() {
+      expect not outcome.stdout.contains("Better") and not outcome.stdout.ends_with("\n\n")
+      return
+    }
+
+    counts = if unsure.size == 1 {
+      "{unsure[0]}"
+    } else {
+      "{unsure[0]} to {unsure[unsure.size - 1]}"
+    }
+
+    expect outcome.stdout.ends_with(
+      "\n\nBetter hosts may exist for {counts} stops, since there are over 20,000 ways to choose them.\n"
+    )
+  })
+}
