@@ -17,6 +17,7 @@
 11. Nobody goes without while a stop in reach has room.
 12. No plan that's printed or priced has a stop at a skipped host. The stops are chosen as if its row weren't there.
 13. A whole row is never lost inside another row's cell.
+14. Every plan that's printed or priced either has the best hosts or is covered by the report's last line.
 
 In all of these, the better plan has less shortfall, then more families served, and then less travel. A neighborhood's shortfall is how many more of its families would have to be served to reach its minimum, and a plan's is the sum over every neighborhood, in reach or not. Rules 1 to 5 never give way to a minimum.
 

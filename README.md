@@ -108,6 +108,12 @@ If there are 20,000 ways or fewer to choose the unpinned stops from the unpinned
 
 If most hosts get a stop, look up the number that get none instead, so 23 stops among 27 hosts count as 4. Each extra stop's plan is counted by itself. With 25 unpinned hosts and 4 unpinned stops, the plan is the best, but the ones priced for a fifth and a sixth stop may not be.
 
+If any plan that's printed or priced has over 20,000 ways, the report ends with a line that gives the fewest and the most stops among such plans:
+
+    Better hosts may exist for 5 to 6 stops, since there are over 20,000 ways to choose them.
+
+That covers the "Without" plan too. It doesn't mean that better hosts do exist, only that not every choice was considered. **Be wary of a gain or a cost that involves those plans,** since other hosts might do as well without the extra stop. Pinning or skipping hosts leaves fewer ways.
+
 ## How it plans
 A trip is measured along a street grid, as miles north or south plus miles east or west, and not along real roads.
 

@@ -6,7 +6,7 @@ import ./flow { Flow }
 import ./plan { Plan }
 import ./rules { has_few_choices, is_allowed, is_better, is_choice }
 
-const max_choices = 20_000
+pub const max_choices = 20_000
 
 // Returns `found`, unless there are few choices of as many hosts and one of those is preferred.
 // `before` has the hosts of the plan with one stop fewer.
@@ -50,6 +50,16 @@ pub fn improve(found: Plan, before: [Size]) -> Plan {
   }
 
   best
+}
+
+// Returns true if `improve` would leave this plan as it is, without considering the other choices.
+pub fn has_too_many_choices(found: Plan) -> Bool {
+  claim result == not has_few_choices(found.city, found.stops.size)
+
+  pins = plan.pinned_hosts(found.city)
+  unpinned = plan.free_hosts(found.city, pins)
+  proof splits_at_pins(found.city, found.stops, pins, unpinned)
+  choices.list(unpinned, found.stops.size - pins.size, max_choices) is none
 }
 
 fn is_ruled_out(stops: [Size], ceilings: [Ceiling], best: Plan, before: [Size]) -> Bool {

@@ -145,18 +145,17 @@ fn whole_report(outcomes: [Outcome], extra: ExtraCount) -> Text {
   proved require outcomes.size > 0, report.are_successive(outcomes.map(found => found.chosen))
   spec start = report.describe(outcomes[0].chosen)
     + report.cost_of_minimums(outcomes[0].chosen, outcomes[0].without)
-  claim if extra == 0 { result == start }
+  spec end = report.warning(outcomes.map(found => found.chosen))
+  claim if extra == 0 { result == start + end }
   claim if extra > 0 {
-    result == start + "\n" + report.gains(outcomes.map(found => found.chosen))
+    result == start + "\n" + report.gains(outcomes.map(found => found.chosen)) + end
   }
 
   asked = outcomes[0]
-  text = report.describe(asked.chosen) + report.cost_of_minimums(asked.chosen, asked.without)
-  if extra == 0 {
-    text
-  } else {
-    text + "\n" + report.gains(outcomes.map(found => found.chosen))
-  }
+  plans = outcomes.map(found => found.chosen)
+  var text = report.describe(asked.chosen) + report.cost_of_minimums(asked.chosen, asked.without)
+  if extra > 0 { text += "\n" + report.gains(plans) }
+  text + report.warning(plans)
 }
 
 fn main() -> u8 {

@@ -2,6 +2,7 @@
 // order of their hosts' rows, whatever order the search left them in.
 import unicode
 import ./city { City, Neighborhood }
+import ./exhaustive
 import ./flow { Assignment, Score }
 import ./geo
 import ./plan { Plan }
@@ -488,6 +489,46 @@ fn change_in_served(before: Score, after: Score) -> Text {
     "serves {(before.served - after.served).with_noun("fewer family", "fewer families")}"
   } else {
     "serves as many families"
+  }
+}
+
+// Says which of these plans may not have the best hosts. It's empty if they all do.
+pub fn warning(plans: [Plan]) -> Text {
+  claim result.is_empty() == (unsure_range(plans) is none)
+  claim if unsure_range(plans) is some((fewest, most)) {
+    result.starts_with("\nBetter hosts may exist for " + range_of_stops(fewest, most))
+  }
+
+  (fewest, most) = unsure_range(plans) else return ""
+  "\nBetter hosts may exist for {range_of_stops(fewest, most)}, "
+    + "since there are over {exhaustive.max_choices.with_commas()} ways to choose them.\n"
+}
+
+// Returns the fewest and the most stops among the plans that have too many ways to choose.
+fn unsure_range(plans: [Plan]) -> (Size, Size)? {
+  claim every option in plans {
+    rules.has_few_choices(option.city, option.stops.size)
+      or (result is some((fewest, most)) and fewest <= option.stops.size <= most)
+  }
+
+  claim if result is some((fewest, most)) {
+    every count in [fewest, most] {
+      any option in plans {
+        option.stops.size == count and not rules.has_few_choices(option.city, count)
+      }
+    }
+  }
+
+  unsure = plans.filter(option => exhaustive.has_too_many_choices(option))
+  counts = unsure.map(option => Size(option.stops.size))
+  (try counts.min(), try counts.max())
+}
+
+fn range_of_stops(fewest: Size, most: Size) -> Text {
+  if fewest == most {
+    most.with_noun("stop")
+  } else {
+    "{fewest.with_commas()} to {most.with_noun("stop")}"
   }
 }
 

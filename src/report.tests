@@ -203,3 +203,14 @@ test "a stop that only cuts the shortfall lists its hosts" {
 
     """
 }
+
+test "one stop is warned of if there are over 20,000 hosts for it" {
+  hosts = List.filled(each(20_000, 20_001), host(0, 9))
+  city = Frozen.of(City { neighborhoods: [home(0, 1)], hosts, max_trip: 1 })
+  expect warning([Plan.new(city, [0])])
+    == if hosts.size == 20_000 {
+      ""
+    } else {
+      "\nBetter hosts may exist for 1 stop, since there are over 20,000 ways to choose them.\n"
+    }
+}

@@ -27,14 +27,17 @@ def write_sheet(path, columns, rows):
 
 
 def run(stops, limit, van_load, share, skipped):
-    """Returns the rows of each section of the report, by the first word of its title."""
+    """Returns the rows of each section of the report, by the first word of its title.
+
+    The warning has no rows, so it's given as its one line.
+    """
     options = f"--stops {stops} --max-trip {limit} --van-load {van_load} --min-share {share}".split()
     command = [os.environ["PROGRAM"], "homes.csv", "hosts.csv", *options]
     command += [f"--skip={host.lower()}" for host in reversed(skipped)]
     sections = {}
     for section in subprocess.check_output(command, text=True).split("\n\n"):
         title, *rows = section.splitlines()
-        sections[title.split()[0]] = [re.split(" {2,}", row.strip()) for row in rows]
+        sections[title.split()[0]] = [re.split(" {2,}", row.strip()) for row in rows] or title
     return sections
 
 
@@ -138,6 +141,13 @@ def audit(
     scores = [score(row) for row in by_heading(report["Gain"])]
     assert len(scores) == 3 and scores == sorted(scores)
     assert scores[0] == (-shortfall, sum(served.values()), -travel)
+
+    free = host_count - len(pinned) - len(skipped)
+    unsure = [n for n in range(stops, stops + 3) if math.comb(free, n - len(pinned)) > 20_000]
+    assert ("Better" in report) == bool(unsure)
+    if unsure:
+        counts = " to ".join(map(str, sorted({unsure[0], unsure[-1]})))
+        assert report["Better"].startswith(f"Better hosts may exist for {counts} stops,")
 
 
 DETROIT = [(42.28, 42.45), (-83.28, -82.92)]
