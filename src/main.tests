@@ -1748,3 +1748,18 @@ test "the last line covers just the plans that have over 20,000 ways to choose" 
     )
   })
 }
+
+test "a misspelled heading for the minimums is refused" with scenarios {
+  home_sheet = """
+    name,latitude,longitude,families,minimums
+    Brightmoor,42.393,-83.249,140,
+    Warrendale,42.348,-83.229,160,
+    Grandmont,42.39,-83.211,60,40
+    """
+
+  expect_bad_sheet(
+    home_sheet,
+    three_hosts,
+    `homes: line 1: "minimums" may be a misspelling, so rename it or add a "minimum" column`,
+  )
+}
