@@ -220,3 +220,18 @@ test "a cell is refused just when it has a line break and enough commas for a ro
 test "a stray quote mark is named, though it also leaves a row with the wrong number of cells" {
   expect host_error(host_header + "\"A,0,0,1,\nB,0,0,1,\"").ends_with("stray quote mark")
 }
+
+test "a promise is kept or refused, whatever follows \"min\" in its heading" (ending: Text) {
+  start = each("min", "MIN", " Min", "\u{feff}m\u{200b}in")
+  var sheet = csv.Writer.for_programs(',')
+  var headings: List<Text> = ["name", "latitude", "longitude", "families"]
+  var cells: List<Text> = ["A", "0", "0", "9"]
+  position = each(0..=4)
+  headings.insert(position, start + each("", "imum", "imun", "imum families") + " " + ending)
+  cells.insert(position, "4")
+  sheet.write_row(headings)
+  sheet.write_row(cells)
+
+  found = neighborhoods(sheet.take_text()) catch _ { return }
+  expect found[0].minimum == 4
+}
