@@ -40,9 +40,10 @@ In all of these, the better plan has less shortfall, then more families served, 
 - A skipped row is still read, and a mistake in either sheet is reported before a mistake in a skip.
 - Skipped hosts are listed after the table of stops, once each, in row order and spelled as in the sheet.
 - Unserved families get the reason "only skipped hosts are within the limit" if some host is within it and all such hosts are skipped, whatever their capacities.
-- Columns may be in any order and any case, and other columns and blank rows are ignored. A row is blank if it has only commas and spaces, and it may be above the header. Every other row needs one cell for each heading.
+- Columns may be in any order and any case, and blank rows are ignored, as are other columns that README.md doesn't say are refused. A row is blank if it has only commas and spaces, and it may be above the header. Every other row needs one cell for each heading.
 - A stray quote mark is looked for before any other mistake in its row, and in the header too. Blank headings count toward the commas that a row needs, and a line break is an LF or a CR.
 - A column that's used can't be there twice. `capacity` and `pinned` have to be there even if they're blank, so that a misspelled heading can't drop a pin.
+- If several headings are refused for starting with "min", the first is quoted. A missing column is reported before that.
 - `pinned` is yes, y, true or 1, or else no, n, false, 0 or blank, in any case. Anything else is refused.
 - A file needs at least one row. Its names can't be blank or repeated, whatever their case.
 - Invisible characters, such as zero-width spaces and direction marks, count for nothing in a heading or a cell, and any run of spaces counts as one. So names that differ only in those are repeats.

@@ -21,11 +21,26 @@ pub fn neighborhoods(text: Str, min_share: Percent = 0) -> List<Neighborhood> {
     every home in result { 100 * home.minimum >= min_share * home.families }
   }
 
-  read_places(text, ["families"], ["minimum"], (row, name, at) => {
+  read_places(text, check_neighborhood_header, (row, name, at) => {
     families = count(row, "families")
     minimum = minimum_of(families, own_minimum(row, families), min_share)
     Neighborhood { name, at, families, minimum }
   })
+}
+
+fn check_neighborhood_header(header: Row) {
+  require_columns(header, ["families"])
+
+  // This column is optional, so a misspelled heading would drop its promises.
+  if has_column(header, "minimum") {
+    require_columns(header, ["minimum"])
+  } else if header.headings.find_where(heading => heading.starts_with("min")) is some(position) {
+    fail mistake(
+      header,
+      "\"{visible(header.cells[position])}\" may be a misspelling, "
+        + "so rename it or add a \"minimum\" column",
+    )
+  }
 }
 
 fn minimum_of(families: Families, own: Families, share: Percent) -> Families {
@@ -43,16 +58,20 @@ pub fn hosts(text: Str, van_load: Families?) -> List<Host> {
   }
 
   // Both columns are required even if they're blank, or a misspelled heading would unpin a stop.
-  read_places(text, ["capacity", "pinned"], [], (row, name, at) => {
-    Host { name, at, capacity: capacity(row, van_load), is_pinned: is_pinned(row) }
-  })
+  read_places(
+    text,
+    header => require_columns(header, ["capacity", "pinned"]),
+    (row, name, at) => {
+      Host { name, at, capacity: capacity(row, van_load), is_pinned: is_pinned(row) }
+    },
+  )
 }
 
-// Reads the name and coordinates of each row, and leaves its other columns to `make`.
+// Reads the name and coordinates of each row, and leaves its other columns to `check_header` and
+// `make`.
 fn read_places<T: Owned>(
   text: Str,
-  other_columns: [Str],
-  optional_columns: [Str],
+  check_header: fn(Row) fails Mistake,
   make: fn(Row, Str, Point) -> T fails Mistake,
 ) -> List<T> {
   // `csv.named_reader` would refuse blank rows and repeated headings, which are to be ignored.
@@ -63,8 +82,7 @@ fn read_places<T: Owned>(
   header = Row { line: reader.line, headings, cells: written }
   refuse_swallowed_rows(header)
   require_columns(header, ["name", "latitude", "longitude"])
-  require_columns(header, other_columns)
-  require_columns(header, optional_columns.filter(column => has_column(header, column)))
+  check_header(header)
 
   var places = List<T>(), lines_by_name = Map<Text, Size>()
   while next_filled_row(edit reader) {

@@ -235,3 +235,14 @@ test "a promise is kept or refused, whatever follows \"min\" in its heading" (en
   found = neighborhoods(sheet.take_text()) catch _ { return }
   expect found[0].minimum == 4
 }
+
+test "a heading that starts with \"min\" is quoted as it's spelled" {
+  expect home_error("\n Min\u{200b}  Families ,minors,{home_header}2,5,A,0,0,3")
+    == `line 2: "Min Families" may be a misspelling, so rename it or add a "minimum" column`
+}
+
+test "other headings are ignored beside a column of minimums, and in the hosts' sheet" {
+  expect neighborhoods("minors,{minimum_header}5,A,0,0,3,")[0].minimum == 0
+  expect home_error("admin,mi,{home_header}x,y,A,0,0,3") == "accepted"
+  expect host_error("minister,{host_header}x,A,0,0,1,") == "accepted"
+}
