@@ -1763,3 +1763,47 @@ test "a misspelled heading for the minimums is refused" with scenarios {
     `homes: line 1: "minimums" may be a misspelling, so rename it or add a "minimum" column`,
   )
 }
+
+test "pinning today's stops doesn't change who goes without" with scenarios {
+  home_sheet = """
+    name,latitude,longitude,families
+    Dexter-Linwood,42.38,-83.06,60
+    North End,42.38,-83.1,80
+    Banglatown,42.37,-83.1,90
+    """
+
+  pinned = each("yes", "no")
+  host_sheet = """
+    name,latitude,longitude,capacity,pinned
+    Ash Church,42.38,-83.14,,
+    Birch Pantry,42.37,-83.08,,{pinned}
+    Cedar School,42.36,-83.1,,{pinned}
+    """
+
+  stdout = """
+    Plan for 2 stops (trips are in miles, one way)
+      Families served     160
+      Families unserved    70
+      Average trip       1.17
+      Longest trip       1.39
+      Trip limit         5.00
+
+    Stops
+      Host          Families  Capacity  Average  Longest  Pinned
+      Birch Pantry        80        80     1.03     1.03  {pinned}
+      Cedar School        80        80     1.30     1.39  {pinned}
+
+    Assignments
+      Neighborhood  Families  Trip  Stop
+      North End           70  1.39  Cedar School
+      Banglatown          80  1.03  Birch Pantry
+      Banglatown          10  0.70  Cedar School
+
+    Unserved
+      Neighborhood    Families  Why
+      Dexter-Linwood        60  the stops within the limit are full
+      North End             10  the stops within the limit are full
+
+    """
+  expect_report(home_sheet, host_sheet, "--stops 2 --max-trip 5.00 --van-load 80 --extra 0", stdout)
+}
