@@ -5,6 +5,7 @@ import system
 import ./city { City, Families }
 import ./geo { Miles }
 import ./input { Percent }
+import ./plan
 import ./report
 import ./rules
 import ./search { Outcome }
@@ -182,6 +183,13 @@ fn main() -> u8 {
       every found in outcomes {
         skips.avoids(found.chosen, options.skip) and skips.avoids(found.without, options.skip)
       }
+    }
+  }
+
+  // Each has the assignments that its stops get if they're all pinned.
+  claim before whole_report(outcomes, _) {
+    every found in outcomes {
+      plan.is_in_row_order(found.chosen) and plan.is_in_row_order(found.without)
     }
   }
 

@@ -1807,3 +1807,21 @@ test "pinning today's stops doesn't change who goes without" with scenarios {
     """
   expect_report(home_sheet, host_sheet, "--stops 2 --max-trip 5.00 --van-load 80 --extra 0", stdout)
 }
+
+// Returns each assignment's neighborhood, host and families.
+fn by_host(found: plan.Plan) -> List<(Size, Size, Families)> {
+  found.flow.assignments
+    .map(sent => (sent.neighborhood, found.stops[sent.stop], sent.families))
+    .sorted()
+}
+
+test "every plan has the assignments that it gets with just its stops pinned" (seed: u64) {
+  city = towns.random_city(seed, max_homes: 10, max_hosts: 6, max_families: 9)
+  for outcome in choose_plans(city, max(city.pinned_count(), 1), extra: 9) {
+    for found in [outcome.chosen, outcome.without] {
+      var pinned = City { ..found.city }
+      for host in found.stops { pinned.hosts[host].is_pinned = true }
+      expect by_host(found) == by_host(choose_plans(pinned, found.stops.size, extra: 0)[0].chosen)
+    }
+  }
+}

@@ -24,6 +24,13 @@ pub fn sites(city: City, stops: [Size]) -> List<Stop> {
   stops.map(host => Stop { at: city.hosts[host].at, capacity: city.hosts[host].capacity })
 }
 
+// Ties between assignments fall by the order of the stops. These are settled by the order of the
+// hosts' rows, so they don't depend on which stops are pinned or on how the others were found.
+pub spec fn is_in_row_order(chosen: Plan) -> Bool {
+  chosen.stops.is_sorted()
+    and chosen.flow == flow.assign(chosen.city, sites(chosen.city, chosen.stops))
+}
+
 // Returns the score that a plan at these hosts would have. The search tries thousands of choices,
 // and only pays for checking those that it makes into plans.
 pub fn trial_score(city: City, stops: [Size]) -> Score {
