@@ -18,6 +18,7 @@
 12. No plan that's printed or priced has a stop at a skipped host. The stops are chosen as if its row weren't there.
 13. A whole row is never lost inside another row's cell.
 14. Every plan that's printed or priced either has the best hosts or is covered by the report's last line.
+15. The same stops get the same assignments, whichever of them are pinned.
 
 In all of these, the better plan has less shortfall, then more families served, and then less travel. A neighborhood's shortfall is how many more of its families would have to be served to reach its minimum, and a plan's is the sum over every neighborhood, in reach or not. Rules 1 to 5 never give way to a minimum.
 
@@ -26,12 +27,12 @@ In all of these, the better plan has less shortfall, then more families served, 
 - Trips are measured one way along a street grid.
 - A neighborhood's minimum is the larger of its `minimum` cell and `--min-share` percent of its families, rounded up. The column is optional, and a blank cell is 0. A cell above the row's families is refused.
 - If every minimum is 0, however that comes about, the report says nothing of minimums.
-- The "Without" row is the plan with no minimums just as it would be printed. Its families aren't assigned again before its shortfall is measured.
+- The "Without" row is the plan with no minimums just as it would be printed. Its shortfall is measured on those assignments, which take no account of the minimums.
 - A neighborhood's families may be split among stops. Each family goes to one.
 - A trip is rounded up to a hundredth of a mile, and may equal the limit. Coordinates are read to a millionth of a degree.
 - Averages, longest trips and total miles cover only the served families, and an average is rounded to the nearest hundredth, with a half going up. With nobody served, an average or a longest trip is shown as "-".
 - Where rule 9 leaves equally good choices, the plan is one that closes the fewest hosts of the plan with one stop fewer.
-- The same input always gives the same plan. If a tie is still left, the plan that was found first is kept. The search by medians and swaps goes first, then the hosts of the plan with no minimums, and hosts are tried in the order of their rows.
+- The same input always gives the same plan. If a tie between choices of hosts is still left, the plan that was found first is kept. The search by medians and swaps goes first, then the hosts of the plan with no minimums, and hosts are tried in the order of their rows.
 - Stops are listed in the order of their hosts' rows: in the table of stops, among one neighborhood's assignments, and among an extra stop's Open lines and its Close lines. Open lines come first.
 - Every stop that's asked for is placed, even if nobody would use it.
 - An extra stop's hosts to open and close are listed only if it cuts the shortfall, serves more families or saves miles.

@@ -21,7 +21,7 @@ That prints the average and longest trips, each stop's load, where each neighbor
       Stop 6 serves 60 more families, and saves 209.40 miles of travel.
         Open Fenkell Church
 
-Stops are listed in the order of the hosts' rows. Unpinned stops may move when one is added. To price one more stop with today's left where they are, pin them all. The example's hosts and counts are made up.
+Stops are listed in the order of the hosts' rows. Unpinned stops may move when one is added. To price one more stop with today's left where they are, pin them all. The same stops get the same assignments, whichever of them are pinned, so that doesn't change who goes without. The example's hosts and counts are made up.
 
 | Option | |
 |-|-|
@@ -121,6 +121,8 @@ Starting from the pinned stops, it adds one stop at a time, at the host that hel
 
 Within the limit above, it then goes through every choice of hosts, skipping those that can be shown to be no better. Of equally good choices, it takes one that closes the fewest hosts. Beyond the limit there's only the local search, so a better choice can exist, even one that has less shortfall or serves more families.
 
+Last, each plan's families are assigned just as they would be if only its stops were pinned. Equally good assignments are settled by the order of the rows, so reordering a sheet can change who goes without.
+
 On four cores, 8 stops and 2 extra take about 0.3 s for 200 neighborhoods and 16 or 60 hosts, and 3 to 7 s for 900 and 150. Minimums take two to six times as long, which was at most 23 s in drawn cities of that larger size. The time grows steeply with the stops, and 20 of them take about 30 s in that city with no minimums, and 75 s with them.
 
 ## What's proved, checked and tested
@@ -148,14 +150,15 @@ Two things are only tested: which spellings count as the same name, and that ski
 - With 20,000 ways or fewer to choose a plan's hosts, no other choice is better, however its families are assigned.
 - The plan that's priced for an extra stop is the one that asking for that many stops gives.
 - An extra stop never makes the plan worse.
-- The "Without" plan is the one that the search gives with every minimum at 0, and however many ways there are, the "With" plan is never worse.
+- Two plans with the same stops have the same assignments, whichever stops are pinned, if the neighborhoods, their minimums, the limit and the hosts' places and capacities are the same. That includes the priced plans and the "Without" plan.
+- The "Without" plan has the hosts that the search gives with every minimum at 0, and however many ways there are, the "With" plan is never worse.
 
 **Proved of the step that adds a stop:**
 - It closes a host only if moving any one of the newly opened stops back there would be worse.
 - With 20,000 ways or fewer, no equally good choice closes fewer hosts.
 - Its plan is at least as good as the one that comes of moving stops to their medians, settling them and swapping.
 
-With no minimums, those three are proved of the plans in the report too. With minimums, it's only tested that the report uses this step's plans.
+With no minimums, those three are proved of the plans in the report too. With minimums, it's only tested that the report uses this step's hosts.
 
 **Proved of moving the stops:**
 - The step that moves a stop puts it at a weighted median of its users, and the moving ends only when no such step would help an unpinned stop. Listing a stop's users, and the flows and scores of the choices that the local search merely tries, are only tested.

@@ -74,6 +74,7 @@ fn read_city(options: Options) -> City {
 }
 
 // Returns the outcome that was asked for, and then one for each extra stop, as far as the hosts go.
+// The search has its own order of stops, so each plan's families are assigned once more at the end.
 fn choose_plans(city: City, stops: StopCount, extra: ExtraCount) -> List<Outcome> {
   claim succeeds == (city.pinned_count() <= stops <= city.hosts.size)
   claim if succeeds {
@@ -98,11 +99,17 @@ fn choose_plans(city: City, stops: StopCount, extra: ExtraCount) -> List<Outcome
     }
   }
 
-  // Each is what a search for just that many stops ends with.
+  claim if succeeds {
+    every found in result {
+      plan.is_in_row_order(found.chosen) and plan.is_in_row_order(found.without)
+    }
+  }
+
+  // Each has the hosts that a search for just that many stops ends with.
   claim if succeeds {
     every added, found in result {
       if search.outcomes_up_to(city, stops + added) returns asked {
-        identical(found, asked[asked.size - 1])
+        identical(found, asked[asked.size - 1].in_row_order())
       }
     }
   }
@@ -139,7 +146,21 @@ fn choose_plans(city: City, stops: StopCount, extra: ExtraCount) -> List<Outcome
     search.priced_is_as_asked(city, most, count, count - pinned)
   }
 
-  copy outcomes[stops - pinned..]
+  wanted = outcomes[stops - pinned..]
+  prove every added, found in wanted { search.is_sound(city, stops + added, found) }
+  prove every next in 1..wanted.size {
+    not rules.is_better(city, wanted[next - 1].chosen.flow, wanted[next].chosen.flow)
+  }
+
+  ordered = wanted.map(found => found.in_row_order())
+  prove every added, found in ordered {
+    found.chosen.city == Frozen.of(city)
+      and found.chosen.stops.size == stops + added
+      and not rules.is_better(city, found.chosen.flow, wanted[added].chosen.flow)
+      and not rules.is_better(city, wanted[added].chosen.flow, found.chosen.flow)
+  }
+
+  ordered
 }
 
 fn whole_report(outcomes: [Outcome], extra: ExtraCount) -> Text {

@@ -199,3 +199,15 @@ pub proof fn order_is_ignored(city: City, stops: [Size], reordered: [Size], assi
   // Each family goes to the same host as before, so this is the other flow.
   prove is_allowed(city, reordered, renumbered)
 }
+
+pub proof fn best_in_any_order(city: City, stops: [Size], reordered: [Size], assigned: Flow) {
+  require are_at_hosts(city, stops), are_at_hosts(city, reordered), are_same_hosts(stops, reordered)
+  require stops.size <= 1 << 48, is_best(city, stops, assigned)
+  claim is_best(city, reordered, assigned)
+
+  prove every other: Flow {
+    if is_allowed(city, reordered, other) { not is_better(city, other, assigned) }
+  } by {
+    order_is_ignored(city, reordered, stops, other)
+  }
+}

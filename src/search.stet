@@ -12,6 +12,25 @@ import ./rules { is_better }
 // The plan for some number of stops, and the one that the same search finds with no minimums.
 pub data Outcome { chosen: Plan, without: Plan }
 
+pub fn Outcome.in_row_order(self) -> Outcome {
+  spec city = @chosen.city
+  proved require rules.differs_only_in_minimums(city, @without.city)
+  proved require rules.is_best(city, @without.stops, @chosen.flow)
+  claim result.chosen.city == city and result.chosen.stops == @chosen.stops.sorted()
+  claim result.without.city == @without.city and result.without.stops == @without.stops.sorted()
+  claim plan.is_in_row_order(result.chosen) and plan.is_in_row_order(result.without)
+  claim not is_better(city, @chosen.flow, result.chosen.flow)
+    and not is_better(city, result.chosen.flow, @chosen.flow)
+
+  // The plan without minimums may now have less shortfall, but the chosen one is still no worse.
+  claim not is_better(city, result.without.flow, result.chosen.flow)
+
+  without = @without.in_row_order()
+  prove rules.is_allowed(city, without.stops, without.flow)
+  proof rules.best_in_any_order(city, @without.stops, without.stops, @chosen.flow)
+  Outcome { chosen: @chosen.in_row_order(), without }
+}
+
 // Returns an outcome for each number of stops, from just the pinned ones up to `most`.
 pub fn outcomes_up_to(city: City, most: Size) -> List<Outcome> {
   require city.pinned_count() <= most <= city.hosts.size
@@ -53,14 +72,14 @@ pub fn outcomes_up_to(city: City, most: Size) -> List<Outcome> {
   outcomes
 }
 
-// Both plans have `count` stops. The chosen one is no worse than the other, and is the best of all
-// if there are few choices.
+// Both plans have `count` stops. The chosen one is no worse than any assignment to the other's, and
+// is the best of all if there are few choices.
 pub spec fn is_sound(city: City, count: Int, found: Outcome) -> Bool {
   found.chosen.city == Frozen.of(city)
     and rules.differs_only_in_minimums(city, found.without.city)
     and found.chosen.stops.size == count
     and found.without.stops.size == count
-    and not is_better(city, found.without.flow, found.chosen.flow)
+    and rules.is_best(city, found.without.stops, found.chosen.flow)
     and if rules.has_few_choices(city, count) {
       rules.is_best_of_all(city, count, found.chosen.flow)
     }
