@@ -1825,3 +1825,61 @@ test "every plan has the assignments that it gets with just its stops pinned" (s
     }
   }
 }
+
+test "a name with a line break or a tab is printed with one space" with scenarios {
+  home_sheet = """
+    name,latitude,longitude,families,minimum,minors,notes
+    Brightmoor,42.393,-83.249,140,,210,"call Ann, Bo, Cy\nor Di, on Mon, Tue, Wed"
+    Warrendale,42.348,-83.229,160,,250,"sizes 1, 2, 3, 4, 5, 6, 7"
+    "Grandmont\nRosedale",42.39,-83.211,60,,90,
+    """
+
+  host_sheet = """
+    name,latitude,longitude,capacity,pinned
+    Ash\tChurch,42.401,-83.244,,
+    "Birch \r\nPantry",42.358,-83.223,,
+    "Cedar\nSchool",42.379,-83.204,,
+    """
+
+  stdout = """
+    Plan for 1 stop (trips are in miles, one way)
+      Families served     300
+      Families unserved    60
+      Average trip       2.10
+      Longest trip       3.75
+      Trip limit         4.00
+
+    Stops
+      Host          Families  Capacity  Average  Longest  Pinned
+      Birch Pantry       300       300     2.10     3.75  no
+
+    Skipped hosts
+      Cedar School
+
+    Assignments
+      Neighborhood        Families  Trip  Stop
+      Brightmoor                80  3.75  Birch Pantry
+      Warrendale               160  1.00  Birch Pantry
+      Grandmont Rosedale        60  2.83  Birch Pantry
+
+    Unserved
+      Neighborhood  Families  Why
+      Brightmoor          60  the stops within the limit are full
+
+    Gain from each extra stop
+      Stops  Served  Unserved  Average  Longest  Total miles
+          1     300        60     2.10     3.75       629.80
+          2     360         0     1.17     2.45       420.40
+
+      Stop 2 serves 60 more families, and saves 209.40 miles of travel.
+        Open Ash Church
+      No host is left for another stop.
+
+    """
+  expect_report(
+    home_sheet,
+    host_sheet,
+    "--stops 1 --max-trip 4.00 --van-load 300 --skip 'Cedar School' --extra 1",
+    stdout,
+  )
+}
