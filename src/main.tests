@@ -1883,3 +1883,34 @@ test "a name with a line break or a tab is printed with one space" with scenario
     stdout,
   )
 }
+
+// Every section of this report has a name with the gap in it.
+fn report_with_gap(gap: Str) -> Text {
+  write_file(
+    "homes",
+    homes.replace("South", "\"South{gap}End\"").replace("North", "\"{gap}Far{gap}North{gap}\""),
+  )
+
+  var host_sheet = hosts + "\nHall,42.3,-83.1,50,"
+  for name in ["Church", "Library", "School", "Hall"] {
+    host_sheet = host_sheet.replace(name, "\"Elm{gap}{name}\"")
+  }
+
+  write_file("hosts", host_sheet)
+  run_command(
+    "homes hosts --stops 1 --max-trip 4 --van-load 45 --min-share 90 --skip 'Elm Hall'"
+  ).stdout
+}
+
+test "the whole report is the same with any run of spaces, tabs and line breaks in the names"
+    with scenarios {
+  gap = each(" ", "\t", "\n", "\r", "\u{a0}", "\u{2028}")
+    + each("", " ", "\t", "\n", "\r\n", "\u{200f} ")
+  with_tool(() => {
+    plain = report_with_gap(" ")
+    expect ["Skipped", "Unserved\n", "Short of", "Open Elm", "Close Elm"].all(
+      part => plain.contains(part)
+    )
+    expect report_with_gap(gap) == plain
+  })
+}
