@@ -39,7 +39,7 @@ In all of these, the better plan has less shortfall, then more families served, 
 - Asking for more stops than there are hosts left after any skips, or fewer than are pinned, is refused. Extra stops are priced only as far as those hosts go.
 - `--skip` takes a whole name, compared as the sheet's names are, and naming a host twice is the same as once. A name that isn't in the sheet is refused, and so is a pinned host's.
 - A skipped row is still read, and a mistake in either sheet is reported before a mistake in a skip.
-- Skipped hosts are listed after the table of stops, once each, in row order and spelled as in the sheet.
+- Skipped hosts are listed after the table of stops, once each, in row order and spelled as in the sheet, apart from its spacing.
 - Unserved families get the reason "only skipped hosts are within the limit" if some host is within it and all such hosts are skipped, whatever their capacities.
 - Columns may be in any order and any case, and blank rows are ignored, as are other columns that README.md doesn't say are refused. A row is blank if it has only commas and spaces, and it may be above the header. Every other row needs one cell for each heading.
 - A stray quote mark is looked for before any other mistake in its row, and in the header too. Blank headings count toward the commas that a row needs, and a line break is an LF or a CR.
@@ -48,4 +48,5 @@ In all of these, the better plan has less shortfall, then more families served, 
 - `pinned` is yes, y, true or 1, or else no, n, false, 0 or blank, in any case. Anything else is refused.
 - A file needs at least one row. Its names can't be blank or repeated, whatever their case.
 - Invisible characters, such as zero-width spaces and direction marks, count for nothing in a heading or a cell, and any run of spaces counts as one. So names that differ only in those are repeats.
+- When a name is printed, any Unicode space or line break counts as a space, even a no-break one. Invisible characters that stand alone between spaces are part of the run.
 - Family counts, capacities and the van load are whole numbers from 0 to 4,294,967,295.

@@ -36,6 +36,8 @@ Both files are UTF-8 CSV with a header row, and coordinates are in decimal degre
 - **Neighborhoods** have `name`, `latitude`, `longitude` and `families`, and may have `minimum`, which is blank or a whole number up to the row's families. With no `minimum` column, any heading that starts with "min" is refused, in case it's a misspelling. Case, spaces around it and invisible characters don't matter. To keep a column such as `minors`, rename it or add a `minimum` column, which may be blank. Other slips, such as `mnimum`, aren't noticed, and nor is any heading beside a `minimum` column.
 - **Hosts** have `name`, `latitude`, `longitude`, `capacity` and `pinned`. A stop serves at most its host's capacity or one van load, whichever is smaller, and a blank capacity means one van load. A host with `yes` under `pinned` always gets a stop.
 
+The report shows any run of spaces, tabs and line breaks in a name as one space, and `--skip` takes that spelling. Other control characters, and codes that override the direction of text, are shown as `�`, so take those out of the sheet.
+
 **A stray quote mark could swallow a row,** as two ditto marks (`"`) in a column of notes do. So a cell anywhere in either sheet is refused if it has a line break and enough commas for a row, which is one fewer than the headings, or more. The message gives the line where its row starts. A real note like that is refused too, so take out its line breaks or some commas. Other cells may have line breaks or commas, so a swallowed row that was short of cells can go unnoticed.
 
 **A file that's cut off inside its last number can't be noticed.** If `30` ends as `3`, it's read as 3.

@@ -92,7 +92,6 @@ fn read_places<T: Owned>(
       fail malformed(csv.ParseError { line: row.line, kind: :wrong_cell_count })
     }
 
-    // A name is kept as it's written, since some scripts need their invisible joiners.
     name = cell_as_written(row, "name")
     key = name_key(name)
     if key.is_empty() { fail mistake(row, "the name is blank") }
@@ -101,7 +100,7 @@ fn read_places<T: Owned>(
     }
 
     lines_by_name[key] = row.line
-    places.push(make(row, name, point(row)))
+    places.push(make(row, single_spaced(name), point(row)))
   }
 
   if places.is_empty() { fail mistake(header, "there are no rows below the header") }
@@ -191,6 +190,12 @@ fn is_pinned(row: Row) -> Bool {
 fn visible(text: Str) -> Text {
   seen = unicode.split_where(text, character => unicode.is_default_ignorable(character)).join("")
   unicode.words(seen).join(" ")
+}
+
+// Puts one plain space between a name's words. Unlike `visible`, it leaves the words as they're
+// written, since some scripts need their invisible joiners.
+fn single_spaced(name: Str) -> Text {
+  unicode.words(name).filter(word => not visible(word).is_empty()).join(" ")
 }
 
 // Names are the same if their keys are.

@@ -246,3 +246,12 @@ test "other headings are ignored beside a column of minimums, and in the hosts' 
   expect home_error("admin,mi,{home_header}x,y,A,0,0,3") == "accepted"
   expect host_error("minister,{host_header}x,A,0,0,1,") == "accepted"
 }
+
+test "a name as it's read is still the same name, so --skip takes it" (words: List<Text>) {
+  written = "A" + words.join(each("", " ", "\r\n")).replace(",", "")
+  var sheet = csv.Writer.for_programs(',')
+  sheet.write_row([written, "0", "0", "1", ""])
+  name = hosts(host_header + sheet.take_text(), none)[0].name
+  expect name_key(name) == name_key(written)
+  expect not ["\n", "\r", "\t", "  "].any(gap => name.contains(gap))
+}
