@@ -30,6 +30,27 @@ pub fn list(hosts: [Size], count: Size, limit: Size) -> List<List<Size>>? {
   all
 }
 
+// Returns true if there are more than `limit` ways to choose `count` of `total` hosts. It's much
+// quicker than listing them.
+pub fn are_over(total: Size, count: Size, limit: Size) -> Bool {
+  claim result == (ways(total, count) > limit)
+
+  // A row of Pascal's triangle, in which anything over the limit is counted as just over.
+  var row = List.filled_by(count + 1, chosen => if chosen == 0 { 1 } else { 0 })
+  for done in 0..total {
+    invariant row.size == count + 1
+    invariant every chosen in 0..=count { row[chosen] == min(ways(done, chosen), limit + 1) }
+
+    row = List.filled_by(count + 1, chosen => if chosen == 0 {
+      1
+    } else {
+      min(row[chosen - 1] + row[chosen], limit + 1)
+    })
+  }
+
+  row[count] > limit
+}
+
 pub spec fn is_drawn_from(hosts: [Size], choice: [Size]) -> Bool {
   choice.all_distinct(host => host) and every host in choice { hosts.has(host) }
 }

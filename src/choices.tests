@@ -23,3 +23,9 @@ test count_choices {
   20_000, 1 => 20_000
   20_001, 1 => none
 }
+
+test "counting the ways agrees with listing them" {
+  hosts = each(0..=8)
+  (count, limit) = (each(0..=hosts), each(1, 9, 10, 69, 70))
+  expect are_over(hosts, count, limit) == (list(first(hosts), count, limit) is none)
+}

@@ -56,10 +56,8 @@ pub fn improve(found: Plan, before: [Size]) -> Plan {
 pub fn has_too_many_choices(found: Plan) -> Bool {
   claim result == not has_few_choices(found.city, found.stops.size)
 
-  pins = plan.pinned_hosts(found.city)
-  unpinned = plan.free_hosts(found.city, pins)
-  proof splits_at_pins(found.city, found.stops, pins, unpinned)
-  choices.list(unpinned, found.stops.size - pins.size, max_choices) is none
+  pinned = found.city.pinned_count()
+  choices.are_over(found.city.hosts.size - pinned, found.stops.size - pinned, max_choices)
 }
 
 fn is_ruled_out(stops: [Size], ceilings: [Ceiling], best: Plan, before: [Size]) -> Bool {
