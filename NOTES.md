@@ -1,7 +1,7 @@
 # Notes
 
 ## Open questions
-- **Should `--skip` be able to skip a pinned host?** "As if its row weren't there" would drop the pin, but SPEC.md says that pinned stops never move (rule 5), and the ticket for `--skip` doesn't mention pins. So that skip is refused with exit 2, which keeps rules 5 and 12. Staff have to unpin the host for that week, and remember to pin it again. To allow it, rule 5 needs an exception.
+None.
 
 ## Rules that must always hold
 1. Every family is assigned to one stop or counted as unserved.

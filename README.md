@@ -1,6 +1,6 @@
 # stops
 
-Places a diaper bank's few pickup stops at willing hosts, shares out the van's limited loads, and works out what each extra stop would gain. A plan first comes as near as it can to any minimums that neighborhoods are promised, then serves as many families as it can, and then makes their trips short. "Better" and "worse" below mean that order.
+Places a diaper bank's few pickup stops at willing hosts, shares out the van's limited loads, and works out what each extra stop would gain. A plan first comes as near as it can to any minimums that neighborhoods are promised, then serves as many families as it can, and then makes their trips short. "Better" and "worse" below mean that order. "Short" means the least travel in all, so the longest trip matters only through `--max-trip`.
 
 ## Running it
     stet build -o tmp/stops
@@ -173,12 +173,14 @@ With no minimums, those three are proved of the plans in the report too. With mi
 - The served and the unserved add up to all the families. Averages are right to the nearest hundredth, and they and the longest trips cover just the served families.
 - The reason that's picked for unserved families fits the hosts, skipped hosts and stops within their reach.
 - Each extra stop's remark gives the difference in shortfall, families and miles from the plan before. If it gains anything, there's a line for each host to open or close, and for no other.
+- Every plan that's printed or priced either has the best hosts, or has a number of stops in the range that the last line warns of. Both ends of that range are plans with over 20,000 ways, and with no such plan there's no line.
 - The stops, the skipped hosts, each neighborhood's assignments, the Open lines and then the Close lines are each in the order of the hosts' rows.
 
-These stop at the tables' cells and the remarks' lines. Laying those out, writing miles as decimals, and the titles, headings and wording are only tested.
+These stop at the tables' cells, the remarks' lines and the two ends of the warning's range. Laying those out, writing miles as decimals, and the titles, headings and wording are only tested.
 
 **Only tested:**
 - The flow solver's answer always passes the check. It's also compared with trying every assignment, and with a general flow solver.
 - How good the local search's choice of hosts is, which is compared with trying every choice in small cities, and how other ties are broken.
 - Measuring trips, and reading the options and the files, including the pins, the hosts' own capacities and each neighborhood's minimum.
+- That no row is lost inside another's cell, that a heading like `minimums` is refused, and the spacing of names.
 - That every row that's read is passed on to the planning, and the message and exit code of each refusal.
