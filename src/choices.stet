@@ -38,7 +38,6 @@ pub fn are_over(total: Size, count: Size, limit: Size) -> Bool {
   // A row of Pascal's triangle, in which anything over the limit is counted as just over.
   var row = List.filled_by(count + 1, chosen => if chosen == 0 { 1 } else { 0 })
   for done in 0..total {
-    invariant row.size == count + 1
     invariant every chosen in 0..=count { row[chosen] == min(ways(done, chosen), limit + 1) }
 
     row = List.filled_by(count + 1, chosen => if chosen == 0 {

@@ -145,6 +145,8 @@ fn next_outcome(before: Outcome) -> Outcome {
 
   // A local search that follows the minimums can miss the hosts that one without them finds.
   without = grow(before.without)
+
+  // Minimums don't change what's allowed, so the plan at those hosts is at least as good.
   prove rules.is_allowed(city, without.stops, without.flow)
   Outcome { chosen: grow(before.chosen, Plan.new(city, without.stops)), without }
 }
