@@ -71,7 +71,14 @@ test "hosts are read back from a sheet with its columns in any order" (
 
   var sheet = csv.Writer.for_programs(',')
   for row in rows { sheet.write_row(order.map(column => row[column])) }
-  expect hosts(sheet.take_text(), none) == listed
+
+  // There are seven headings, so a note with a line break and six commas could hide a row.
+  notes = written.map(host => host.name)
+  if notes.any(note => (note.has('\n') or note.has('\r')) and note.count(",") >= 6) {
+    expect host_error(sheet.take_text()).ends_with("look for a stray quote mark")
+  } else {
+    expect hosts(sheet.take_text(), none) == listed
+  }
 }
 
 test "the van's load limits a capacity, and fills in a blank one" {
