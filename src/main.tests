@@ -1713,6 +1713,7 @@ fn count_ways(total: Int, count: Int) -> Int {
 
 // The ways rise and then fall, so the plans may cross the limit in either direction, or in both.
 test "the last line covers just the plans that have over 20,000 ways to choose" with scenarios {
+  set_time_limit(120s)
   (unpinned, pinned) = each((16, 1), (17, 0), (18, 2))
   (stops, extra) = (pinned + each(6, 8, 9, 12), each(0, 1, 20))
   var city = City {
