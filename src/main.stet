@@ -180,7 +180,7 @@ fn whole_report(outcomes: [Outcome], extra: ExtraCount) -> Text {
   text + report.warning(plans)
 }
 
-fn main() -> u8 {
+pub fn main() -> u8 {
   // Apart from --help, a run that exits with 0 has printed its plans' report, and nothing else.
   claim if result == 0 {
     (cli.read<Options> failed _ and cli.report returned 0)

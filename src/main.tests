@@ -1,31 +1,11 @@
 // These tests run the real main on a simulated machine.
 import server/scenarios { CommandResult, run_command, start_command, write_file }
-import ./city { Host }
+import ./command {
+  add_skipped_hosts, coordinates, expect_run, printed_hosts, printed_rows, refusal, skip_options,
+  street_homes, street_hosts, with_tool, write_sheets,
+}
 import ./geo { Point }
 import ./towns
-
-// Everything is on one street that runs north, where 0.01 degrees is 0.691 miles.
-const homes = """
-  name,latitude,longitude,families
-  South,42.30,-83.1,30
-  Middle,42.34,-83.1,10
-  North,42.39,-83.1,20
-  """
-
-const hosts = """
-  name,latitude,longitude,capacity,pinned
-  Church,42.30,-83.1,50,
-  Library,42.34,-83.1,50,
-  School,42.39,-83.1,50,
-  """
-
-fn with_tool(scene: fn()) {
-  scenarios.run(main, autostart: false, files: [("homes", homes), ("hosts", hosts)], scene)
-}
-
-fn refusal(message: Str) -> CommandResult {
-  CommandResult { exit_code: 2, stderr: "stops: {message}\n" }
-}
 
 test "the whole report for one stop" with scenarios {
   with_tool(() => {
@@ -82,7 +62,7 @@ test "--extra may be 0, or more than there are hosts" with scenarios {
 
 test "a pinned host gets the only stop, though another would serve more" with scenarios {
   with_tool(() => {
-    write_file("hosts", hosts + "yes")
+    write_file("hosts", street_hosts + "yes")
     outcome = run_command("homes hosts --stops 1 --max-trip 4")
     expect outcome.stdout.contains("  School        30        50     1.15     3.46  yes\n")
   })
@@ -92,56 +72,10 @@ test "there have to be enough hosts for the stops, and enough stops for the pins
   with_tool(() => {
     expect run_command("homes hosts --stops 4 --max-trip 4")
       == refusal("--stops is 4, but the list has only 3 hosts")
-    write_file("hosts", hosts.replace("50,", "50,yes"))
+    write_file("hosts", street_hosts.replace("50,", "50,yes"))
     expect run_command("homes hosts --stops 2 --max-trip 4")
       == refusal("--stops is 2, but 3 hosts are pinned")
   })
-}
-
-fn coordinates(at: Point) -> Text {
-  "{(F64(at.latitude) / 1e6).to_fixed(6)},{(F64(at.longitude) / 1e6).to_fixed(6)}"
-}
-
-fn host_row(name: Str, host: Host) -> Text {
-  "{name},{coordinates(host.at)},{host.capacity},{host.is_pinned}\n"
-}
-
-// Each skipped host's row goes above that of the host with its position, or else at the end.
-fn write_sheets(city: City) {
-  var home_sheet = "name,latitude,longitude,families,minimum\nEmpty,0,0,0,\n"
-  for position, home in city.neighborhoods {
-    home_sheet.add("N{position},{coordinates(home.at)},{home.families},{home.minimum}\n")
-  }
-
-  var host_sheet = "name,latitude,longitude,capacity,pinned\n"
-  for position in 0..max(city.hosts.size, city.skipped.size) {
-    if city.skipped.get(position) is some(host) { host_sheet.add(host_row("S{position}", host)) }
-    if city.hosts.get(position) is some(host) { host_sheet.add(host_row("H{position}", host)) }
-  }
-
-  write_file("homes", home_sheet)
-  write_file("hosts", host_sheet)
-}
-
-// Adds hosts that a plan would want, since they have room for everyone and are where families live.
-fn add_skipped_hosts(edit city: City) {
-  for home in city.neighborhoods.first_items(3) {
-    city.skipped.push(Host { name: "", at: home.at, capacity: 1000, is_pinned: false })
-  }
-}
-
-fn skip_options(city: City) -> Text {
-  List.filled_by(city.skipped.size, position => "--skip S{position}").join(" ")
-}
-
-// Returns the words on each line of the section that begins like this, below its first line.
-fn printed_rows(output: Str, start: Str) -> List<List<Text>> {
-  section = output.split_text("\n\n").first_where(part => part.starts_with(start)) else return []
-  section.lines()[1..].map(line => line.words().map(word => "{word}"))
-}
-
-fn printed_hosts(output: Str) -> List<Text> {
-  printed_rows(output, "Stops")[1..].map(row => row[0]).sorted()
 }
 
 // The number of stops, the served and unserved families, any shortfall, and the average and longest
@@ -211,7 +145,7 @@ fn expect_same_as_deleting(city: City, options: Str) {
     skipped = run_command("{command} {skip_options(city)}")
     expect deleted.exit_code == 0 and skipped.exit_code == 0
 
-    // Only the report's two new parts differ.
+    // Only the list of skipped hosts and the reason for going unserved differ.
     names = List.filled_by(city.skipped.size, position => "  S{position}\n").join("")
     rest = skipped.stdout.replace("\nSkipped hosts\n{names}", "")
     expect rest.replace("only skipped hosts are", "no listed host is") == deleted.stdout
@@ -235,7 +169,7 @@ test "a blank capacity needs --van-load" with scenarios {
   with_tool(() => {
     command = "homes hosts --stops 1 --max-trip 4"
     filled_in = run_command(command)
-    write_file("hosts", hosts.replace("50", ""))
+    write_file("hosts", street_hosts.replace("50", ""))
     expect run_command("{command} --van-load 50") == filled_in
     expect run_command(command)
       == refusal("hosts: line 2: the capacity is blank, so fill it in or give --van-load")
@@ -277,14 +211,6 @@ test "a reader that goes away ends the tool with 141" with scenarios {
     process = start_command("homes hosts --stops 1 --max-trip 4")
     process.close_output()
     expect process.wait_for_exit(1m) == 141
-  })
-}
-
-fn expect_report(home_sheet: Str, host_sheet: Str, options: Str, stdout: Str) {
-  with_tool(() => {
-    write_file("homes", home_sheet)
-    write_file("hosts", host_sheet)
-    expect run_command("homes hosts {options}") == CommandResult { stdout }
   })
 }
 
@@ -337,11 +263,11 @@ test "two stops serve everyone where some pair of hosts can" with scenarios {
         Open Birch Pantry
 
     """
-  expect_report(
+  expect_run(
     home_sheet,
     host_sheet,
     "--stops 2 --max-trip 4.00 --van-load 250 --extra 1",
-    stdout,
+    CommandResult { stdout },
   )
 }
 
@@ -399,11 +325,11 @@ test "two stops take the least travel of any pair that serves as many" with scen
         Close Dale Clinic
 
     """
-  expect_report(
+  expect_run(
     home_sheet,
     host_sheet,
     "--stops 2 --max-trip 5.00 --van-load 300 --extra 1",
-    stdout,
+    CommandResult { stdout },
   )
 }
 
@@ -464,11 +390,11 @@ test "an extra stop is priced at its best hosts" with scenarios {
         Close Dale Clinic
 
     """
-  expect_report(
+  expect_run(
     home_sheet,
     host_sheet,
     "--stops 2 --max-trip 5.00 --van-load 250 --extra 1",
-    stdout,
+    CommandResult { stdout },
   )
 }
 
@@ -530,11 +456,11 @@ test "the best hosts are chosen around a pin" with scenarios {
         Open Dale Clinic
 
     """
-  expect_report(
+  expect_run(
     home_sheet,
     host_sheet,
     "--stops 3 --max-trip 3.00 --van-load 250 --extra 1",
-    stdout,
+    CommandResult { stdout },
   )
 }
 
@@ -594,11 +520,11 @@ test "the best two of 200 unpinned hosts are chosen" with scenarios {
       Brightmoor         100  no stop is within the limit
 
     """
-  expect_report(
+  expect_run(
     home_sheet,
     host_sheet,
     "--stops 3 --max-trip 4.00 --van-load 250 --extra 0",
-    stdout,
+    CommandResult { stdout },
   )
 }
 
@@ -643,11 +569,11 @@ test "an extra stop leaves the first where it is, though its twin has an earlier
         Open Birch Pantry
 
     """
-  expect_report(
+  expect_run(
     home_sheet,
     host_sheet,
     "--stops 1 --max-trip 5.00 --van-load 300 --extra 1",
-    stdout,
+    CommandResult { stdout },
   )
 }
 
@@ -700,11 +626,11 @@ test "a share reaches the far neighborhoods, and the report shows the miles that
       Without      140       276         54     0.79     1.42       110.48
 
     """
-  expect_report(
+  expect_run(
     home_sheet,
     host_sheet,
     "--stops 1 --max-trip 6.00 --van-load 200 --min-share 25 --extra 0",
-    stdout,
+    CommandResult { stdout },
   )
 }
 
@@ -769,11 +695,11 @@ test "keeping the minimums takes hosts that serve fewer families" with scenarios
         Open Ash Church
 
     """
-  expect_report(
+  expect_run(
     home_sheet,
     host_sheet,
     "--stops 2 --max-trip 4.00 --van-load 180 --extra 1",
-    stdout,
+    CommandResult { stdout },
   )
 }
 
@@ -851,11 +777,11 @@ test "those who are short are listed, and extra stops around a pin cut the short
         Open Dale Clinic
 
     """
-  expect_report(
+  expect_run(
     home_sheet,
     host_sheet,
     "--stops 2 --max-trip 3.50 --van-load 150 --min-share 50 --extra 2",
-    stdout,
+    CommandResult { stdout },
   )
 }
 
@@ -924,11 +850,11 @@ test "an extra stop may serve fewer families to cut the shortfall" with scenario
         Close Ash Church
 
     """
-  expect_report(
+  expect_run(
     home_sheet,
     host_sheet,
     "--stops 1 --max-trip 3.50 --van-load 200 --extra 1",
-    stdout,
+    CommandResult { stdout },
   )
 }
 
@@ -997,15 +923,15 @@ test "a share and a column are kept together, and an extra stop serves as many" 
         Close Ash Church
 
     """
-  expect_report(
+  expect_run(
     home_sheet,
     host_sheet,
     "--stops 1 --max-trip 4.00 --van-load 200 --min-share 30 --extra 1",
-    stdout,
+    CommandResult { stdout },
   )
 }
 
-test "minimums that are all 0 leave the report as it was" with scenarios {
+test "the report says nothing of minimums that are all 0" with scenarios {
   home_sheet = """
     name,latitude,longitude,families,minimum
     Brightmoor,42.398,-83.111,128,0
@@ -1053,11 +979,11 @@ test "minimums that are all 0 leave the report as it was" with scenarios {
       No host is left for another stop.
 
     """
-  expect_report(
+  expect_run(
     home_sheet,
     host_sheet,
     "--stops 1 --max-trip 6.00 --van-load 200 --min-share 0 --extra 1",
-    stdout,
+    CommandResult { stdout },
   )
 }
 
@@ -1088,7 +1014,7 @@ test "a skipped host gets no stop, though it would serve the most" with scenario
   })
 }
 
-const four_homes = """
+const homes_for_skips = """
   name,latitude,longitude,families
   Bagley,42.364,-83.165,40
   Corktown,42.411,-83.142,60
@@ -1096,7 +1022,7 @@ const four_homes = """
   Eliza Howell,42.4,-83.101,20
   """
 
-const four_hosts = """
+const hosts_to_skip = """
   name,latitude,longitude,capacity,pinned
   Ash Church,42.37,-83.177,,
   Birch Pantry,42.418,-83.152,80,
@@ -1104,28 +1030,23 @@ const four_hosts = """
   Dale Clinic,42.341,-83.112,80,
   """
 
-fn expect_refusal(host_sheet: Str, options: Str, message: Str) {
-  with_tool(() => {
-    write_file("homes", four_homes)
-    write_file("hosts", host_sheet)
-    expect run_command("homes hosts --max-trip 5.00 --van-load 100 --extra 2 {options}")
-      == refusal(message)
-  })
-}
+const limits = "--max-trip 5.00 --van-load 100 --extra 2"
 
 test "a skip of a name that isn't in the sheet is refused" with scenarios {
-  expect_refusal(
-    four_hosts,
-    "--stops 1 --skip 'Birch Pantry' --skip Cedar",
-    `can't skip "Cedar", since no host has that name`,
+  expect_run(
+    homes_for_skips,
+    hosts_to_skip,
+    "{limits} --stops 1 --skip 'Birch Pantry' --skip Cedar",
+    refusal(`can't skip "Cedar", since no host has that name`),
   )
 }
 
 test "a skip of a pinned host is refused" with scenarios {
-  expect_refusal(
-    four_hosts + "yes",
-    "--stops 1 --skip 'dale clinic'",
-    `can't skip "Dale Clinic", since it's pinned. To skip it, unpin it in the sheet`,
+  expect_run(
+    homes_for_skips,
+    hosts_to_skip + "yes",
+    "{limits} --stops 1 --skip 'dale clinic'",
+    refusal(`can't skip "Dale Clinic", since it's pinned. To skip it, unpin it in the sheet`),
   )
 }
 
@@ -1136,18 +1057,22 @@ test "skips have to leave enough hosts for the stops" with scenarios {
     ("--skip 'Birch Pantry'", "1 host remains"),
     ("--skip 'Birch Pantry' --skip 'Cedar School'", "0 hosts remain"),
   )
-  expect_refusal(
-    four_hosts,
-    "--stops 3 --skip 'Ash Church' --skip 'Dale Clinic' {more}",
-    "--stops is 3, but only {remain} after --skip",
+  expect_run(
+    homes_for_skips,
+    hosts_to_skip,
+    "{limits} --stops 3 --skip 'Ash Church' --skip 'Dale Clinic' {more}",
+    refusal("--stops is 3, but only {remain} after --skip"),
   )
 }
 
 test "a mistake in a skipped row is refused" with scenarios {
-  expect_refusal(
-    four_hosts.replace("-83.152,80", "-83.152,closed"),
-    "--stops 1 --skip 'Birch Pantry'",
-    `hosts: line 3: capacity should be a whole number from 0 to 4294967295, but is "closed"`,
+  expect_run(
+    homes_for_skips,
+    hosts_to_skip.replace("-83.152,80", "-83.152,closed"),
+    "{limits} --stops 1 --skip 'Birch Pantry'",
+    refusal(
+      `hosts: line 3: capacity should be a whole number from 0 to 4294967295, but is "closed"`
+    ),
   )
 }
 
@@ -1193,11 +1118,11 @@ test "a skipped host is listed below the stops, and a pin is kept" with scenario
       Eliza Howell        20  3.06  Ash Church
 
     """
-  expect_report(
+  expect_run(
     home_sheet,
     host_sheet,
     "--stops 2 --max-trip 6.00 --van-load 150 --skip 'Cedar School' --extra 0",
-    stdout,
+    CommandResult { stdout },
   )
 }
 
@@ -1258,11 +1183,11 @@ test "skipped hosts are listed once each, and extra stops go as far as the other
 
     """
   skips = "--skip 'dale clinic' --skip 'Birch  Pantry' --skip 'DALE CLINIC'"
-  expect_report(
+  expect_run(
     home_sheet,
     host_sheet,
     "--stops 2 --max-trip 6.00 --van-load 100 {skips} --extra 2",
-    stdout,
+    CommandResult { stdout },
   )
 }
 
@@ -1311,11 +1236,11 @@ test "those who can reach only skipped hosts are told apart from the other unser
       Delray              70  no stop is within the limit
 
     """
-  expect_report(
+  expect_run(
     home_sheet,
     host_sheet,
     "--stops 1 --max-trip 3.00 --van-load 100 --skip 'Birch Pantry' --extra 0",
-    stdout,
+    CommandResult { stdout },
   )
 }
 
@@ -1354,11 +1279,11 @@ test "a full stop is still the reason where a skipped host is in reach too" with
         Open Birch Pantry
 
     """
-  expect_report(
-    four_homes,
-    four_hosts,
+  expect_run(
+    homes_for_skips,
+    hosts_to_skip,
     "--stops 1 --max-trip 5.00 --van-load 100 --skip 'Ash Church' --extra 1",
-    stdout,
+    CommandResult { stdout },
   )
 }
 
@@ -1418,36 +1343,29 @@ test "the plans with and without minimums both leave out a skipped host" with sc
       Without      130        70         35     2.26     4.39       294.30
 
     """
-  expect_report(
+  expect_run(
     home_sheet,
     host_sheet,
     "--stops 2 --max-trip 5.00 --van-load 80 --min-share 50 --skip 'Birch Pantry' --extra 0",
-    stdout,
+    CommandResult { stdout },
   )
 }
 
-const three_homes = """
+const valid_homes = """
   name,latitude,longitude,families
   Brightmoor,42.393,-83.249,140
   Warrendale,42.348,-83.229,160
   Grandmont,42.39,-83.211,60
   """
 
-const three_hosts = """
+const valid_hosts = """
   name,latitude,longitude,capacity,pinned
   Ash Church,42.401,-83.244,,
   Birch Pantry,42.358,-83.223,,
   Cedar School,42.379,-83.204,,
   """
 
-fn expect_bad_sheet(home_sheet: Str, host_sheet: Str, message: Str) {
-  with_tool(() => {
-    write_file("homes", home_sheet)
-    write_file("hosts", host_sheet)
-    expect run_command("homes hosts --stops 2 --max-trip 4.00 --van-load 300 --extra 0")
-      == refusal(message)
-  })
-}
+const valid_options = "--stops 2 --max-trip 4.00 --van-load 300 --extra 0"
 
 const stray_quote =
   "a cell has a line break and enough commas for a row, so look for a stray quote mark"
@@ -1460,7 +1378,7 @@ test "ditto marks that would swallow a neighborhood are refused" with scenarios 
     Grandmont,42.39,-83.211,60,"
     """
 
-  expect_bad_sheet(home_sheet, three_hosts, "homes: line 3: {stray_quote}")
+  expect_run(home_sheet, valid_hosts, valid_options, refusal("homes: line 3: {stray_quote}"))
 }
 
 test "ditto marks that would move a host and drop its pin are refused" with scenarios {
@@ -1471,10 +1389,10 @@ test "ditto marks that would move a host and drop its pin are refused" with scen
     Cedar School,",42.379,-83.204,,
     """
 
-  expect_bad_sheet(three_homes, host_sheet, "hosts: line 3: {stray_quote}")
+  expect_run(valid_homes, host_sheet, valid_options, refusal("hosts: line 3: {stray_quote}"))
 }
 
-const nine_homes = """
+const citywide_homes = """
   name,latitude,longitude,families
   Brightmoor,42.393,-83.249,140
   Warrendale,42.348,-83.229,160
@@ -1488,7 +1406,7 @@ const nine_homes = """
   """
 
 // There are few enough ways to choose 6 of the 18 unpinned hosts, but not 7 or 8.
-const nineteen_hosts = """
+const hosts_near_the_limit = """
   name,latitude,longitude,capacity,pinned
   Ash Church,42.313,-83.119,,yes
   Birch Pantry,42.413,-83.061,,
@@ -1560,11 +1478,11 @@ test "the report warns of the priced plans that have too many ways to choose" wi
     Better hosts may exist for 8 to 9 stops, since there are over 20,000 ways to choose them.
 
     """
-  expect_report(
-    nine_homes,
-    nineteen_hosts,
+  expect_run(
+    citywide_homes,
+    hosts_near_the_limit,
     "--stops 7 --max-trip 4.00 --van-load 200 --extra 2",
-    stdout,
+    CommandResult { stdout },
   )
 }
 
@@ -1618,11 +1536,11 @@ test "the warning about better hosts comes after the cost of the minimums" with 
     Better hosts may exist for 8 stops, since there are over 20,000 ways to choose them.
 
     """
-  expect_report(
-    nine_homes,
-    nineteen_hosts,
+  expect_run(
+    citywide_homes,
+    hosts_near_the_limit,
     "--stops 8 --max-trip 4.00 --van-load 120 --min-share 50 --extra 0",
-    stdout,
+    CommandResult { stdout },
   )
 }
 
@@ -1662,11 +1580,11 @@ test "there's no warning if a skip leaves few enough ways to choose" with scenar
       Morningside          120  0.61  Hazel School
 
     """
-  expect_report(
-    nine_homes,
-    nineteen_hosts,
+  expect_run(
+    citywide_homes,
+    hosts_near_the_limit,
     "--stops 8 --max-trip 4.00 --van-load 200 --skip 'Elm Library' --extra 0",
-    stdout,
+    CommandResult { stdout },
   )
 }
 
@@ -1758,10 +1676,13 @@ test "a misspelled heading for the minimums is refused" with scenarios {
     Grandmont,42.39,-83.211,60,40
     """
 
-  expect_bad_sheet(
+  expect_run(
     home_sheet,
-    three_hosts,
-    `homes: line 1: "minimums" may be a misspelling, so rename it or add a "minimum" column`,
+    valid_hosts,
+    valid_options,
+    refusal(
+      `homes: line 1: "minimums" may be a misspelling, so rename it or add a "minimum" column`
+    ),
   )
 }
 
@@ -1806,7 +1727,12 @@ test "pinning today's stops doesn't change who goes without" with scenarios {
       North End             10  the stops within the limit are full
 
     """
-  expect_report(home_sheet, host_sheet, "--stops 2 --max-trip 5.00 --van-load 80 --extra 0", stdout)
+  expect_run(
+    home_sheet,
+    host_sheet,
+    "--stops 2 --max-trip 5.00 --van-load 80 --extra 0",
+    CommandResult { stdout },
+  )
 }
 
 // Returns each assignment's neighborhood, host and families.
@@ -1877,11 +1803,11 @@ test "a name with a line break or a tab is printed with one space" with scenario
       No host is left for another stop.
 
     """
-  expect_report(
+  expect_run(
     home_sheet,
     host_sheet,
     "--stops 1 --max-trip 4.00 --van-load 300 --skip 'Cedar School' --extra 1",
-    stdout,
+    CommandResult { stdout },
   )
 }
 
@@ -1889,10 +1815,12 @@ test "a name with a line break or a tab is printed with one space" with scenario
 fn report_with_gap(gap: Str) -> Text {
   write_file(
     "homes",
-    homes.replace("South", "\"South{gap}End\"").replace("North", "\"{gap}Far{gap}North{gap}\""),
+    street_homes
+      .replace("South", "\"South{gap}End\"")
+      .replace("North", "\"{gap}Far{gap}North{gap}\""),
   )
 
-  var host_sheet = hosts + "\nHall,42.3,-83.1,50,"
+  var host_sheet = street_hosts + "\nHall,42.3,-83.1,50,"
   for name in ["Church", "Library", "School", "Hall"] {
     host_sheet = host_sheet.replace(name, "\"Elm{gap}{name}\"")
   }
