@@ -1,8 +1,32 @@
 import random
+import server/scenarios { CommandResult, run_command, write_file }
+import ./command { expect_run, refusal, street_homes, street_hosts, with_tool }
 import ./towns
 
 const home_header = "name,latitude,longitude,families\n"
+
 const host_header = "name,latitude,longitude,capacity,pinned\n"
+
+const minimum_header = "name,latitude,longitude,families,minimum\n"
+
+const valid_homes = """
+  name,latitude,longitude,families
+  Brightmoor,42.393,-83.249,140
+  Warrendale,42.348,-83.229,160
+  Grandmont,42.39,-83.211,60
+  """
+
+const valid_hosts = """
+  name,latitude,longitude,capacity,pinned
+  Ash Church,42.401,-83.244,,
+  Birch Pantry,42.358,-83.223,,
+  Cedar School,42.379,-83.204,,
+  """
+
+const valid_options = "--stops 2 --max-trip 4.00 --van-load 300 --extra 0"
+
+const stray_quote =
+  "a cell has a line break and enough commas for a row, so look for a stray quote mark"
 
 fn home_error(text: Str) -> Text {
   _ = neighborhoods(text) catch e { return "{e}" }
@@ -13,6 +37,8 @@ fn host_error(text: Str) -> Text {
   _ = hosts(text, none) catch e { return "{e}" }
   "accepted"
 }
+
+// Rows and columns
 
 test "a sheet may be as a spreadsheet saves it" {
   text = "\u{feff}Families, Name ,Notes,Longitude,LATITUDE\r\n 12 ,\"Delray, south\",call first,-83.11,42.3\r\n,,,,\r\n"
@@ -81,22 +107,15 @@ test "hosts are read back from a sheet with its columns in any order" (
   }
 }
 
-test "the van's load limits a capacity, and fills in a blank one" {
-  text = host_header + "A,0,0,50,\nB,0,0,500,\nC,0,0,,\nD,0,0,0,\n"
-  expect hosts(text, 100).map(host => host.capacity) == [50, 100, 100, 0]
-  expect host_error(text) == "line 4: the capacity is blank, so fill it in or give --van-load"
-}
+// Mistakes
 
-test "a pin is read in its usual spellings" {
-  expect hosts(host_header + "A,0,0,1," + each("yes", " Y ", "TRUE", "1"), none)[0].is_pinned
-  expect not hosts(host_header + "A,0,0,1," + each("", "No", "n", "FALSE", "0"), none)[0].is_pinned
-}
-
-test "a pin is never dropped over a typo" {
-  expect host_error(host_header + "A,0,0,1,yse")
-    == `line 2: pinned should be yes, no or blank, but is "yse"`
-  expect host_error("name,latitude,longitude,capacity,pined\nA,0,0,1,yes")
-    == `line 1: there's no "pinned" column`
+test "a bad file is named" with scenarios {
+  with_tool(() => {
+    expect run_command("homes lost --stops 1 --max-trip 4")
+      == refusal("lost: no such file or folder")
+    expect run_command("hosts homes --stops 1 --max-trip 4")
+      == refusal(`hosts: line 1: there's no "families" column`)
+  })
 }
 
 test "a count has to be a whole number in range" {
@@ -118,6 +137,195 @@ test "other mistakes are reported with their lines" {
   expect neighborhoods(home_header + each("A,0,0,1,200", "A,0,0")) fails Mistake { line: 2, .. }
   expect home_error("\"" + home_header) == "line 1: a quote isn't closed"
 }
+
+test "a damaged sheet is read or refused, without a panic" (position: u16, inserted: Text) {
+  var text = host_header + "\"A, B\",42.3,-83.1,50,yes\nC,42.4,-83,7,\n"
+  text.insert(Int(position) % text.size, inserted)
+  outcome = host_error(text)
+  expect outcome == "accepted" or outcome.starts_with("line ")
+}
+
+// Capacities and pins
+
+test "the van's load limits a capacity, and fills in a blank one" {
+  text = host_header + "A,0,0,50,\nB,0,0,500,\nC,0,0,,\nD,0,0,0,\n"
+  expect hosts(text, 100).map(host => host.capacity) == [50, 100, 100, 0]
+  expect host_error(text) == "line 4: the capacity is blank, so fill it in or give --van-load"
+}
+
+test "a blank capacity needs --van-load" with scenarios {
+  with_tool(() => {
+    command = "homes hosts --stops 1 --max-trip 4"
+    filled_in = run_command(command)
+    write_file("hosts", street_hosts.replace("50", ""))
+    expect run_command("{command} --van-load 50") == filled_in
+    expect run_command(command)
+      == refusal("hosts: line 2: the capacity is blank, so fill it in or give --van-load")
+  })
+}
+
+test "a pin is read in its usual spellings" {
+  expect hosts(host_header + "A,0,0,1," + each("yes", " Y ", "TRUE", "1"), none)[0].is_pinned
+  expect not hosts(host_header + "A,0,0,1," + each("", "No", "n", "FALSE", "0"), none)[0].is_pinned
+}
+
+test "a pin is never dropped over a typo" {
+  expect host_error(host_header + "A,0,0,1,yse")
+    == `line 2: pinned should be yes, no or blank, but is "yse"`
+  expect host_error("name,latitude,longitude,capacity,pined\nA,0,0,1,yes")
+    == `line 1: there's no "pinned" column`
+}
+
+// Minimums
+
+test "a minimum is the larger of the cell and the share, which is rounded up" {
+  text = minimum_header + "A,0,0,101,\nB,0,0,100,26\nC,0,0,100,24\nD,0,0,0,0\nE,0,0,1, \nF,0,0,7,7"
+  expect neighborhoods(text).map(home => home.minimum) == [0, 26, 24, 0, 0, 7]
+  expect neighborhoods(text, 25).map(home => home.minimum) == [26, 26, 25, 0, 1, 7]
+  expect neighborhoods(home_header + "A,0,0,4294967295", 100)[0].minimum == 4_294_967_295
+}
+
+test "a minimum has to be a whole number no greater than its row's families" {
+  value = each("-1", "2.5", "half", "10%", "97", "4294967296")
+  expect home_error(minimum_header + "A,0,0,200,97\nB,0,0,96," + value)
+    == "line 3: minimum should be blank or a whole number from 0 to 96 (its families), but is \"{value}\""
+}
+
+test "a minimum above its row's families is refused, with its line and column" with scenarios {
+  home_sheet = """
+    name,latitude,longitude,families,minimum
+    Brightmoor,42.398,-83.111,128,128
+    Warrendale,42.417,-83.102,96,97
+    Grandmont,42.417,-83.12,107,
+    Bagley,42.375,-83.131,85,
+    """
+
+  with_tool(() => {
+    write_file("homes", home_sheet)
+    expect run_command("homes hosts --stops 1 --max-trip 6.00 --van-load 200 --extra 0") == refusal(
+      `homes: line 3: minimum should be blank or a whole number from 0 to 96 (its families), but is "97"`
+    )
+  })
+}
+
+test "the column of minimums is read like the others, and only for neighborhoods" {
+  expect neighborhoods(" MINI\u{200b}MUM ,{home_header} 2\u{200f},A,0,0,3")[0].minimum == 2
+  expect home_error("Minimum,{minimum_header}1,A,0,0,3,2")
+    == `line 1: there's more than one "minimum" column`
+  expect host_error("minimum,minimum,{host_header}x,y,A,0,0,1,") == "accepted"
+}
+
+test "a misspelled heading for the minimums is refused" with scenarios {
+  home_sheet = """
+    name,latitude,longitude,families,minimums
+    Brightmoor,42.393,-83.249,140,
+    Warrendale,42.348,-83.229,160,
+    Grandmont,42.39,-83.211,60,40
+    """
+
+  expect_run(
+    home_sheet,
+    valid_hosts,
+    valid_options,
+    refusal(
+      `homes: line 1: "minimums" may be a misspelling, so rename it or add a "minimum" column`
+    ),
+  )
+}
+
+test "a promise is kept or refused, whatever follows \"min\" in its heading" (ending: Text) {
+  start = each("min", "MIN", " Min", "\u{feff}m\u{200b}in")
+  var sheet = csv.Writer.for_programs(',')
+  var headings: List<Text> = ["name", "latitude", "longitude", "families"]
+  var cells: List<Text> = ["A", "0", "0", "9"]
+  position = each(0..=4)
+  headings.insert(position, start + each("", "imum", "imun", "imum families") + " " + ending)
+  cells.insert(position, "4")
+  sheet.write_row(headings)
+  sheet.write_row(cells)
+
+  found = neighborhoods(sheet.take_text()) catch _ { return }
+  expect found[0].minimum == 4
+}
+
+test "a heading that starts with \"min\" is quoted as it's spelled" {
+  expect home_error("\n Min\u{200b}  Families ,minors,{home_header}2,5,A,0,0,3")
+    == `line 2: "Min Families" may be a misspelling, so rename it or add a "minimum" column`
+}
+
+test "other headings are ignored beside a column of minimums, and in the hosts' sheet" {
+  expect neighborhoods("minors,{minimum_header}5,A,0,0,3,")[0].minimum == 0
+  expect home_error("admin,mi,{home_header}x,y,A,0,0,3") == "accepted"
+  expect host_error("minister,{host_header}x,A,0,0,1,") == "accepted"
+}
+
+// Stray quote marks
+
+test "ditto marks that would swallow a neighborhood are refused" with scenarios {
+  home_sheet = """
+    name,latitude,longitude,families,notes
+    Brightmoor,42.393,-83.249,140,call first
+    Warrendale,42.348,-83.229,160,"
+    Grandmont,42.39,-83.211,60,"
+    """
+
+  expect_run(home_sheet, valid_hosts, valid_options, refusal("homes: line 3: {stray_quote}"))
+}
+
+test "ditto marks that would move a host and drop its pin are refused" with scenarios {
+  host_sheet = """
+    name,notes,latitude,longitude,capacity,pinned
+    Ash Church,side door,42.401,-83.244,,
+    Birch Pantry,",42.358,-83.223,,yes
+    Cedar School,",42.379,-83.204,,
+    """
+
+  expect_run(valid_homes, host_sheet, valid_options, refusal("hosts: line 3: {stray_quote}"))
+}
+
+// Returns how many places are read, or none if the sheet is refused.
+fn count_places(is_of_hosts: Bool, text: Str) -> Int? {
+  (if is_of_hosts { hosts(text, 9).size } else { neighborhoods(text).size }) catch _ { none }
+}
+
+test "no row is lost, wherever two stray quote marks are" {
+  is_of_hosts = each(false, true)
+  sheet = """
+    note,name,latitude,longitude,families,capacity,pinned,note
+    x,A,1,2,3,4,yes,x
+    x,B,5,6,7,8,no,x
+    x,C,9,8,7,6,yes,x
+    """
+
+  var rows = sheet.lines().map(line => line.split(',').map(value => "{value}"))
+  (upper, left, right) = (each(0..3), each(0..8), each(0..8))
+  lower = each(upper + 1..4)
+  if each(false, true) { rows[upper][left].clear() }
+  if each(false, true) { rows[lower][right].clear() }
+  rows[upper][left].insert(0, "\"")
+  rows[lower][right].add("\"")
+
+  text = rows.map(row => row.join(",")).join(each("\n", "\r\n"))
+  expect count_places(is_of_hosts, text) is none | some(3)
+}
+
+test "a cell is refused just when it has a line break and enough commas for a row" {
+  (commas, gap) = (each(0..=6), each(" ", "\n", "\r\n", "\r"))
+  note = "\"{gap}{",".repeat(commas)}\""
+  is_refused = gap != " " and commas >= 4
+
+  // The row above it takes two lines.
+  expect home_error("note,{home_header}\"x\ny\",A,0,0,1\n{note},B,0,0,1")
+    == if is_refused { "line 4: {stray_quote}" } else { "accepted" }
+  expect home_error("\n{note},{home_header}x,A,0,0,1")
+    == if is_refused { "line 2: {stray_quote}" } else { "accepted" }
+}
+
+test "a stray quote mark is named, though it also leaves a row with the wrong number of cells" {
+  expect host_error(host_header + "\"A,0,0,1,\nB,0,0,1,\"").ends_with("stray quote mark")
+}
+
+// Invisible characters and spacing
 
 test "a host that's pasted in again with an invisible character is a repeat" {
   again = each("St Anne\u{200b}", "\u{feff}St Anne", "St\u{a0}Anne")
@@ -156,104 +364,6 @@ test "a name keeps the joiners that its script needs" {
   expect hosts(host_header + "{name},0,0,1,", none)[0].name == name
 }
 
-test "a damaged sheet is read or refused, without a panic" (position: u16, inserted: Text) {
-  var text = host_header + "\"A, B\",42.3,-83.1,50,yes\nC,42.4,-83,7,\n"
-  text.insert(Int(position) % text.size, inserted)
-  outcome = host_error(text)
-  expect outcome == "accepted" or outcome.starts_with("line ")
-}
-
-const minimum_header = "name,latitude,longitude,families,minimum\n"
-
-test "a minimum is the larger of the cell and the share, which is rounded up" {
-  text = minimum_header + "A,0,0,101,\nB,0,0,100,26\nC,0,0,100,24\nD,0,0,0,0\nE,0,0,1, \nF,0,0,7,7"
-  expect neighborhoods(text).map(home => home.minimum) == [0, 26, 24, 0, 0, 7]
-  expect neighborhoods(text, 25).map(home => home.minimum) == [26, 26, 25, 0, 1, 7]
-  expect neighborhoods(home_header + "A,0,0,4294967295", 100)[0].minimum == 4_294_967_295
-}
-
-test "a minimum has to be a whole number no greater than its row's families" {
-  value = each("-1", "2.5", "half", "10%", "97", "4294967296")
-  expect home_error(minimum_header + "A,0,0,200,97\nB,0,0,96," + value)
-    == "line 3: minimum should be blank or a whole number from 0 to 96 (its families), but is \"{value}\""
-}
-
-test "the column of minimums is read like the others, and only for neighborhoods" {
-  expect neighborhoods(" MINI\u{200b}MUM ,{home_header} 2\u{200f},A,0,0,3")[0].minimum == 2
-  expect home_error("Minimum,{minimum_header}1,A,0,0,3,2")
-    == `line 1: there's more than one "minimum" column`
-  expect host_error("minimum,minimum,{host_header}x,y,A,0,0,1,") == "accepted"
-}
-
-// Returns how many places are read, or none if the sheet is refused.
-fn count_places(is_of_hosts: Bool, text: Str) -> Int? {
-  (if is_of_hosts { hosts(text, 9).size } else { neighborhoods(text).size }) catch _ { none }
-}
-
-test "no row is lost, wherever two stray quote marks are" {
-  is_of_hosts = each(false, true)
-  sheet = """
-    note,name,latitude,longitude,families,capacity,pinned,note
-    x,A,1,2,3,4,yes,x
-    x,B,5,6,7,8,no,x
-    x,C,9,8,7,6,yes,x
-    """
-
-  var rows = sheet.lines().map(line => line.split(',').map(value => "{value}"))
-  (upper, left, right) = (each(0..3), each(0..8), each(0..8))
-  lower = each(upper + 1..4)
-  if each(false, true) { rows[upper][left].clear() }
-  if each(false, true) { rows[lower][right].clear() }
-  rows[upper][left].insert(0, "\"")
-  rows[lower][right].add("\"")
-
-  text = rows.map(row => row.join(",")).join(each("\n", "\r\n"))
-  expect count_places(is_of_hosts, text) is none | some(3)
-}
-
-test "a cell is refused just when it has a line break and enough commas for a row" {
-  (commas, gap) = (each(0..=6), each(" ", "\n", "\r\n", "\r"))
-  note = "\"{gap}{",".repeat(commas)}\""
-  is_refused = gap != " " and commas >= 4
-  message = "a cell has a line break and enough commas for a row, so look for a stray quote mark"
-
-  // The row above it takes two lines.
-  expect home_error("note,{home_header}\"x\ny\",A,0,0,1\n{note},B,0,0,1")
-    == if is_refused { "line 4: {message}" } else { "accepted" }
-  expect home_error("\n{note},{home_header}x,A,0,0,1")
-    == if is_refused { "line 2: {message}" } else { "accepted" }
-}
-
-test "a stray quote mark is named, though it also leaves a row with the wrong number of cells" {
-  expect host_error(host_header + "\"A,0,0,1,\nB,0,0,1,\"").ends_with("stray quote mark")
-}
-
-test "a promise is kept or refused, whatever follows \"min\" in its heading" (ending: Text) {
-  start = each("min", "MIN", " Min", "\u{feff}m\u{200b}in")
-  var sheet = csv.Writer.for_programs(',')
-  var headings: List<Text> = ["name", "latitude", "longitude", "families"]
-  var cells: List<Text> = ["A", "0", "0", "9"]
-  position = each(0..=4)
-  headings.insert(position, start + each("", "imum", "imun", "imum families") + " " + ending)
-  cells.insert(position, "4")
-  sheet.write_row(headings)
-  sheet.write_row(cells)
-
-  found = neighborhoods(sheet.take_text()) catch _ { return }
-  expect found[0].minimum == 4
-}
-
-test "a heading that starts with \"min\" is quoted as it's spelled" {
-  expect home_error("\n Min\u{200b}  Families ,minors,{home_header}2,5,A,0,0,3")
-    == `line 2: "Min Families" may be a misspelling, so rename it or add a "minimum" column`
-}
-
-test "other headings are ignored beside a column of minimums, and in the hosts' sheet" {
-  expect neighborhoods("minors,{minimum_header}5,A,0,0,3,")[0].minimum == 0
-  expect home_error("admin,mi,{home_header}x,y,A,0,0,3") == "accepted"
-  expect host_error("minister,{host_header}x,A,0,0,1,") == "accepted"
-}
-
 test "a name as it's read is still the same name, so --skip takes it" (words: List<Text>) {
   written = "A" + words.join(each("", " ", "\r\n")).replace(",", "")
   var sheet = csv.Writer.for_programs(',')
@@ -261,4 +371,95 @@ test "a name as it's read is still the same name, so --skip takes it" (words: Li
   name = hosts(host_header + sheet.take_text(), none)[0].name
   expect name_key(name) == name_key(written)
   expect not ["\n", "\r", "\t", "  "].any(gap => name.contains(gap))
+}
+
+test "a name with a line break or a tab is printed with one space" with scenarios {
+  home_sheet = """
+    name,latitude,longitude,families,minimum,minors,notes
+    Brightmoor,42.393,-83.249,140,,210,"call Ann, Bo, Cy\nor Di, on Mon, Tue, Wed"
+    Warrendale,42.348,-83.229,160,,250,"sizes 1, 2, 3, 4, 5, 6, 7"
+    "Grandmont\nRosedale",42.39,-83.211,60,,90,
+    """
+
+  host_sheet = """
+    name,latitude,longitude,capacity,pinned
+    Ash\tChurch,42.401,-83.244,,
+    "Birch \r\nPantry",42.358,-83.223,,
+    "Cedar\nSchool",42.379,-83.204,,
+    """
+
+  stdout = """
+    Plan for 1 stop (trips are in miles, one way)
+      Families served     300
+      Families unserved    60
+      Average trip       2.10
+      Longest trip       3.75
+      Trip limit         4.00
+
+    Stops
+      Host          Families  Capacity  Average  Longest  Pinned
+      Birch Pantry       300       300     2.10     3.75  no
+
+    Skipped hosts
+      Cedar School
+
+    Assignments
+      Neighborhood        Families  Trip  Stop
+      Brightmoor                80  3.75  Birch Pantry
+      Warrendale               160  1.00  Birch Pantry
+      Grandmont Rosedale        60  2.83  Birch Pantry
+
+    Unserved
+      Neighborhood  Families  Why
+      Brightmoor          60  the stops within the limit are full
+
+    Gain from each extra stop
+      Stops  Served  Unserved  Average  Longest  Total miles
+          1     300        60     2.10     3.75       629.80
+          2     360         0     1.17     2.45       420.40
+
+      Stop 2 serves 60 more families, and saves 209.40 miles of travel.
+        Open Ash Church
+      No host is left for another stop.
+
+    """
+  expect_run(
+    home_sheet,
+    host_sheet,
+    "--stops 1 --max-trip 4.00 --van-load 300 --skip 'Cedar School' --extra 1",
+    CommandResult { stdout },
+  )
+}
+
+// Every section of this report has a name with the gap in it.
+fn report_with_gap(gap: Str) -> Text {
+  write_file(
+    "homes",
+    street_homes
+      .replace("South", "\"South{gap}End\"")
+      .replace("North", "\"{gap}Far{gap}North{gap}\""),
+  )
+
+  var host_sheet = street_hosts + "\nHall,42.3,-83.1,50,"
+  for name in ["Church", "Library", "School", "Hall"] {
+    host_sheet = host_sheet.replace(name, "\"Elm{gap}{name}\"")
+  }
+
+  write_file("hosts", host_sheet)
+  run_command(
+    "homes hosts --stops 1 --max-trip 4 --van-load 45 --min-share 90 --skip 'Elm Hall'"
+  ).stdout
+}
+
+test "the whole report is the same with any run of spaces, tabs and line breaks in the names"
+    with scenarios {
+  gap = each(" ", "\t", "\n", "\r", "\u{a0}", "\u{2028}")
+    + each("", " ", "\t", "\n", "\r\n", "\u{200f} ")
+  with_tool(() => {
+    plain = report_with_gap(" ")
+    expect ["Skipped", "Unserved\n", "Short of", "Open Elm", "Close Elm"].all(
+      part => plain.contains(part)
+    )
+    expect report_with_gap(gap) == plain
+  })
 }
