@@ -19,6 +19,14 @@ pub const street_hosts = """
   School,42.39,-83.1,50,
   """
 
+// For tests in which only the hosts or the options matter.
+pub const valid_homes = """
+  name,latitude,longitude,families
+  Brightmoor,42.393,-83.249,140
+  Warrendale,42.348,-83.229,160
+  Grandmont,42.39,-83.211,60
+  """
+
 // Runs the scene on a machine whose files "homes" and "hosts" start as the sheets above.
 pub fn with_tool(scene: fn()) {
   scenarios.run(

@@ -1,6 +1,6 @@
 import random
 import server/scenarios { CommandResult, run_command, write_file }
-import ./command { expect_run, refusal, street_homes, street_hosts, with_tool }
+import ./command { expect_run, refusal, street_homes, street_hosts, valid_homes, with_tool }
 import ./towns
 
 const home_header = "name,latitude,longitude,families\n"
@@ -8,13 +8,6 @@ const home_header = "name,latitude,longitude,families\n"
 const host_header = "name,latitude,longitude,capacity,pinned\n"
 
 const minimum_header = "name,latitude,longitude,families,minimum\n"
-
-const valid_homes = """
-  name,latitude,longitude,families
-  Brightmoor,42.393,-83.249,140
-  Warrendale,42.348,-83.229,160
-  Grandmont,42.39,-83.211,60
-  """
 
 const valid_hosts = """
   name,latitude,longitude,capacity,pinned
@@ -44,6 +37,53 @@ test "a sheet may be as a spreadsheet saves it" {
   text = "\u{feff}Families, Name ,Notes,Longitude,LATITUDE\r\n 12 ,\"Delray, south\",call first,-83.11,42.3\r\n,,,,\r\n"
   at = Point { latitude: 42_300_000, longitude: -83_110_000 }
   expect neighborhoods(text) == [Neighborhood { name: "Delray, south", at, families: 12 }]
+}
+
+test "both sheets may be as a spreadsheet saves them" with scenarios {
+  home_sheet = "\u{feff},,,,\r\n"
+    + "Families, Name ,Notes,Longitude,LATITUDE\r\n"
+    + " 140 ,Brightmoor,call first,-83.249,42.393\r\n"
+    + ",,,,\r\n"
+    + "160,\"Warrendale, south\",,-83.229,42.348\r\n"
+    + "60,Grandmont,,-83.211,42.39\r\n"
+
+  host_sheet = "Pinned,Capacity,Name,Latitude,Longitude,Phone\r\n"
+    + "FALSE,120,Ash Church,42.401,-83.244,\r\n"
+    + "TRUE,500,Birch Pantry,42.358,-83.223,ask\r\n"
+    + "\r\n"
+    + "n,100,Cedar School,42.379,-83.204,"
+
+  stdout = """
+    Plan for 2 stops (trips are in miles, one way)
+      Families served     320
+      Families unserved    40
+      Average trip       1.16
+      Longest trip       2.83
+      Trip limit         4.00
+
+    Stops
+      Host          Families  Capacity  Average  Longest  Pinned
+      Ash Church         120       120     0.81     0.81  no
+      Birch Pantry       200       200     1.37     2.83  yes
+
+    Assignments
+      Neighborhood       Families  Trip  Stop
+      Brightmoor              120  0.81  Ash Church
+      Warrendale, south       160  1.00  Birch Pantry
+      Grandmont                40  2.83  Birch Pantry
+
+    Unserved
+      Neighborhood  Families  Why
+      Brightmoor          20  the stops within the limit are full
+      Grandmont           20  the stops within the limit are full
+
+    """
+  expect_run(
+    home_sheet,
+    host_sheet,
+    "--stops 2 --max-trip 4.00 --van-load 200 --extra 0",
+    CommandResult { stdout },
+  )
 }
 
 const blank_rows: List<Text> = ["", "  ", ",", ",,,", " ,\t,\u{a0},\"\",,,"]
@@ -138,6 +178,29 @@ test "other mistakes are reported with their lines" {
   expect home_error("\"" + home_header) == "line 1: a quote isn't closed"
 }
 
+test "a neighborhood that's repeated in capitals is refused" with scenarios {
+  home_sheet = """
+    name,latitude,longitude,families
+    Brightmoor,42.393,-83.249,140
+    Warrendale,42.348,-83.229,160
+    Grandmont,42.39,-83.211,60
+    BRIGHTMOOR,42.39,-83.25,20
+    """
+
+  host_sheet = """
+    name,latitude,longitude,capacity,pinned
+    Ash Church,42.401,-83.244,,
+    Birch Pantry,42.358,-83.223,,
+    """
+
+  expect_run(
+    home_sheet,
+    host_sheet,
+    "--stops 1 --max-trip 4.00 --van-load 300 --extra 2",
+    refusal(`homes: line 5: "BRIGHTMOOR" is already on line 2`),
+  )
+}
+
 test "a damaged sheet is read or refused, without a panic" (position: u16, inserted: Text) {
   var text = host_header + "\"A, B\",42.3,-83.1,50,yes\nC,42.4,-83,7,\n"
   text.insert(Int(position) % text.size, inserted)
@@ -162,6 +225,22 @@ test "a blank capacity needs --van-load" with scenarios {
     expect run_command(command)
       == refusal("hosts: line 2: the capacity is blank, so fill it in or give --van-load")
   })
+}
+
+test "the first blank capacity is the one that's refused" with scenarios {
+  host_sheet = """
+    name,latitude,longitude,capacity,pinned
+    Ash Church,42.401,-83.244,200,
+    Birch Pantry,42.358,-83.223,,
+    Cedar School,42.433,-83.005,,
+    """
+
+  expect_run(
+    valid_homes,
+    host_sheet,
+    "--stops 1 --max-trip 4.00 --extra 2",
+    refusal("hosts: line 3: the capacity is blank, so fill it in or give --van-load"),
+  )
 }
 
 test "a pin is read in its usual spellings" {

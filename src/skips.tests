@@ -1,7 +1,8 @@
 import server/scenarios { CommandResult, run_command }
 import ./city { City }
 import ./command {
-  add_skipped_hosts, expect_run, printed_hosts, refusal, skip_options, with_tool, write_sheets,
+  add_skipped_hosts, expect_run, printed_hosts, refusal, skip_options, valid_homes, with_tool,
+  write_sheets,
 }
 import ./towns
 
@@ -73,6 +74,22 @@ test "a skip of a pinned host is refused" with scenarios {
     hosts_to_skip + "yes",
     "{limits} --stops 1 --skip 'dale clinic'",
     refusal(`can't skip "Dale Clinic", since it's pinned. To skip it, unpin it in the sheet`),
+  )
+}
+
+test "a skip of a pinned host is refused, though another host could take its stop" with scenarios {
+  host_sheet = """
+    name,latitude,longitude,capacity,pinned
+    Ash Church,42.401,-83.244,,
+    Birch Pantry,42.358,-83.223,,yes
+    Cedar School,42.433,-83.005,,
+    """
+
+  expect_run(
+    valid_homes,
+    host_sheet,
+    "--stops 1 --max-trip 4.00 --van-load 300 --skip 'birch pantry' --extra 2",
+    refusal(`can't skip "Birch Pantry", since it's pinned. To skip it, unpin it in the sheet`),
   )
 }
 
