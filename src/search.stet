@@ -157,17 +157,7 @@ fn only_pinned(city: City) -> Plan { Plan.new(Frozen.of(city), plan.pinned_hosts
 // some other way.
 fn grow(start: Plan, rival: Plan? = none) -> Plan {
   proved require is_rival(start, rival)
-  claim if rival is some(other) { not is_better(start.city, other.flow, result.flow) }
-  claim result.city == start.city and result.stops.size == start.stops.size + 1
-  claim not is_better(start.city, start.flow, result.flow)
-
-  // The plan is at least as good as what comes of moving the stops to their users' medians.
-  claim not is_better(start.city, swap_hosts(relocate(add_best_host(start))).flow, result.flow)
-
-  // Stops move only if that beats just adding one, and no host is closed for nothing.
-  claim result.stops == add_best_host(start).stops
-    or is_better(start.city, result.flow, add_best_host(start).flow)
-  claim closures_pay_off(start, result)
+  claim is_grown_well(start, rival, result)
 
   // With few choices, this is the best, and no choice that's as good closes fewer hosts.
   claim if rules.has_few_choices(start.city, result.stops.size) {
@@ -185,13 +175,7 @@ fn grow(start: Plan, rival: Plan? = none) -> Plan {
 // Adds one stop by medians and swaps.
 fn grow_locally(start: Plan, rival: Plan? = none) -> Plan {
   proved require is_rival(start, rival)
-  claim if rival is some(other) { not is_better(start.city, other.flow, result.flow) }
-  claim result.city == start.city and result.stops.size == start.stops.size + 1
-  claim not is_better(start.city, start.flow, result.flow)
-  claim not is_better(start.city, swap_hosts(relocate(add_best_host(start))).flow, result.flow)
-  claim result.stops == add_best_host(start).stops
-    or is_better(start.city, result.flow, add_best_host(start).flow)
-  claim closures_pay_off(start, result)
+  claim is_grown_well(start, rival, result)
 
   added = add_best_host(start)
   var grown = rearrange(added)
@@ -201,6 +185,28 @@ fn grow_locally(start: Plan, rival: Plan? = none) -> Plan {
   while undo_needless_move(start, grown) is some(undone) { grown = swap_hosts(undone) }
 
   grown
+}
+
+// What's promised of an extra stop, however many choices there are.
+spec fn is_grown_well(start: Plan, rival: Plan?, grown: Plan) -> Bool {
+  city = start.city
+  has_one_more_stop = grown.city == city and grown.stops.size == start.stops.size + 1
+  is_no_worse = not is_better(city, start.flow, grown.flow)
+  matches_rival = if rival is some(other) { not is_better(city, other.flow, grown.flow) }
+  matches_medians = if swap_hosts(relocate(add_best_host(start))) returns settled {
+    not is_better(city, settled.flow, grown.flow)
+  }
+
+  moves_only_to_gain = if add_best_host(start) returns added {
+    grown.stops == added.stops or is_better(city, grown.flow, added.flow)
+  }
+
+  has_one_more_stop
+    and is_no_worse
+    and matches_rival
+    and matches_medians
+    and moves_only_to_gain
+    and closures_pay_off(start, grown)
 }
 
 spec fn is_rival(start: Plan, rival: Plan?) -> Bool {
