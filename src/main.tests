@@ -2,6 +2,7 @@
 import server/scenarios { CommandResult, run_command, start_command, write_file }
 import ./command { expect_run, refusal, street_hosts, valid_homes, with_tool }
 import ./towns
+import ./plan
 
 test "the whole report for one stop" with scenarios {
   with_tool(() => {
@@ -295,11 +296,12 @@ fn by_host(found: plan.Plan) -> List<(Size, Size, Families)> {
 
 test "every plan has the assignments that it gets with just its stops pinned" (seed: u64) {
   city = towns.random_city(seed, max_homes: 10, max_hosts: 6, max_families: 9)
-  for outcome in choose_plans(city, max(city.pinned_count(), 1), extra: 9) {
-    for found in [outcome.chosen, outcome.without] {
+  for outcome in outcomes.choose(city, max(city.pinned_count(), 1), extra: 9) {
+    for found in [outcome.chosen, outcome.without else outcome.chosen] {
       var pinned = City { ..found.city }
       for host in found.stops { pinned.hosts[host].is_pinned = true }
-      expect by_host(found) == by_host(choose_plans(pinned, found.stops.size, extra: 0)[0].chosen)
+      expect by_host(found)
+        == by_host(outcomes.choose(pinned, found.stops.size, extra: 0)[0].chosen)
     }
   }
 }

@@ -5,6 +5,7 @@ import ./city { City, Neighborhood }
 import ./exhaustive
 import ./flow { Assignment, Score }
 import ./geo
+import ./outcomes { Outcome }
 import ./plan { Plan }
 import ./rules
 
@@ -23,7 +24,24 @@ data Table {
   rows: List<List<Text>>,
 }
 
-pub fn describe(chosen: Plan) -> Text {
+// The first outcome is the one that was asked for, and the rest are priced if `extra` is above 0.
+pub fn whole(found: [Outcome], extra: Int) -> Text {
+  proved require found.size > 0, are_successive(found.map(outcome => outcome.chosen))
+  spec start = describe(found[0].chosen) + cost_of_minimums(found[0].chosen, found[0].without)
+  spec end = warning(found.map(outcome => outcome.chosen))
+  claim if extra == 0 { result == start + end }
+  claim if extra > 0 {
+    result == start + "\n" + gains(found.map(outcome => outcome.chosen)) + end
+  }
+
+  asked = found[0]
+  plans = found.map(outcome => outcome.chosen)
+  var text = describe(asked.chosen) + cost_of_minimums(asked.chosen, asked.without)
+  if extra > 0 { text += "\n" + gains(plans) }
+  text + warning(plans)
+}
+
+fn describe(chosen: Plan) -> Text {
   claim result
     == summary(chosen).text()
       + further_section(stops(chosen))
@@ -267,15 +285,15 @@ fn shortfall_row(chosen: Plan, neighborhood: Size) -> List<Text> {
   ]
 }
 
-// Compares the plan with the one for no minimums. It's empty if those are the same thing.
-pub fn cost_of_minimums(chosen: Plan, without: Plan) -> Text {
-  claim if chosen.city.has_minimums() {
-    result == "\n" + with_and_without(chosen, without).text()
+// Compares the plan with the one for no minimums, if there is one.
+fn cost_of_minimums(chosen: Plan, without: Plan?) -> Text {
+  claim if without is some(plain) {
+    result == "\n" + with_and_without(chosen, plain).text()
   } else {
     result.is_empty()
   }
 
-  if chosen.city.has_minimums() { further_section(with_and_without(chosen, without)) } else { "" }
+  if without is some(plain) { further_section(with_and_without(chosen, plain)) } else { "" }
 }
 
 fn with_and_without(chosen: Plan, without: Plan) -> Table {
@@ -305,7 +323,7 @@ pub spec fn are_successive(plans: [Plan]) -> Bool {
 }
 
 // Compares each plan with the one before it. The first is the chosen one.
-pub fn gains(plans: [Plan]) -> Text {
+fn gains(plans: [Plan]) -> Text {
   require plans.size > 0
   proved require are_successive(plans)
   claim result == comparison(plans).text() + "\n" + remarks(plans).join("")
@@ -493,7 +511,7 @@ fn change_in_served(before: Score, after: Score) -> Text {
 }
 
 // Says which of these plans may not have the best hosts. It's empty if they all do.
-pub fn warning(plans: [Plan]) -> Text {
+fn warning(plans: [Plan]) -> Text {
   claim result.is_empty() == (unsure_range(plans) is none)
   claim if unsure_range(plans) is some((fewest, most)) {
     result.starts_with("\nBetter hosts may exist for " + range_of_stops(fewest, most))

@@ -170,7 +170,7 @@ test "a plan with minimums shows its shortfall, who is short, and what the minim
 
     """
 
-  expect cost_of_minimums(without, without) == ""
+  expect cost_of_minimums(without, none) == ""
 }
 
 test "a stop that cuts the shortfall says what it does to the number served" {

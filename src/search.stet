@@ -9,154 +9,46 @@ import ./plan { Plan }
 import ./relocate { relocate }
 import ./rules { is_better }
 
-// The plan for some number of stops, and the one that the same search finds with no minimums.
-pub data Outcome { chosen: Plan, without: Plan }
-
-pub fn Outcome.in_row_order(self) -> Outcome {
-  spec city = @chosen.city
-  proved require rules.differs_only_in_minimums(city, @without.city)
-  proved require rules.is_best(city, @without.stops, @chosen.flow)
-  claim result.chosen.city == city and result.chosen.stops == @chosen.stops.sorted()
-  claim result.without.city == @without.city and result.without.stops == @without.stops.sorted()
-  claim plan.is_in_row_order(result.chosen) and plan.is_in_row_order(result.without)
-  claim not is_better(city, @chosen.flow, result.chosen.flow)
-    and not is_better(city, result.chosen.flow, @chosen.flow)
-
-  // The plan without minimums may now have less shortfall, but the chosen one is still no worse.
-  claim not is_better(city, result.without.flow, result.chosen.flow)
-
-  without = @without.in_row_order()
-  prove rules.is_allowed(city, without.stops, without.flow)
-  proof rules.best_in_any_order(city, @without.stops, without.stops, @chosen.flow)
-  Outcome { chosen: @chosen.in_row_order(), without }
-}
-
-// Returns an outcome for each number of stops, from just the pinned ones up to `most`.
-pub fn outcomes_up_to(city: City, most: Size) -> List<Outcome> {
+// Returns a plan for each number of stops, from just the pinned ones up to `most`. `rivals` may
+// have another search's plans for those numbers, whose hosts are then tried too.
+pub fn plans_up_to(city: City, most: Size, rivals: [Plan] = []) -> List<Plan> {
   require city.pinned_count() <= most <= city.hosts.size
+  proved require are_rivals(city, rivals)
   claim result.size == most - city.pinned_count() + 1
-  claim every added, found in result { is_sound(city, city.pinned_count() + added, found) }
+  claim every added, found in result { is_plan_for(city, city.pinned_count() + added, found) }
+  claim every found in result { is_best_if_few(found) }
+  claim every added, found in result { matches_rival(found, rivals.get(added)) }
 
   // Each grows out of the one before, and is never worse.
-  claim identical(result[0], first_outcome(city))
-  claim every next in 1..result.size { identical(result[next], next_outcome(result[next - 1])) }
+  claim identical(result[0], only_pinned(city))
   claim every next in 1..result.size {
-    not is_better(city, result[next - 1].chosen.flow, result[next].chosen.flow)
+    identical(result[next], grow(result[next - 1], rivals.get(next)))
   }
 
-  // The plans without minimums start and grow just as they would in a city that has none.
-  claim identical(result[0].chosen, only_pinned(city))
-  claim if city.has_minimums() {
-    result[0].without.city == Frozen.of(city.without_minimums())
-      and identical(result[0].without, only_pinned(result[0].without.city))
+  claim every next in 1..result.size {
+    not is_better(city, result[next - 1].flow, result[next].flow)
   }
 
-  claim if city.has_minimums() {
-    every next in 1..result.size {
-      identical(result[next].without, grow(result[next - 1].without))
-    }
-  } else {
-    every next in 1..result.size {
-      identical(result[next].chosen, grow(result[next - 1].chosen))
-    }
-  }
-
-  var outcomes: List<Outcome> = [first_outcome(city)]
+  var plans: List<Plan> = [only_pinned(city)]
+  proof exhaustive.pins_alone_are_best(plans[0])
   for last in 0..most - city.pinned_count() {
-    invariant outcomes.size == last + 1
-    invariant every added, found in outcomes { is_sound(city, city.pinned_count() + added, found) }
+    invariant plans.size == last + 1
+    invariant every added, found in plans { is_plan_for(city, city.pinned_count() + added, found) }
+    invariant every found in plans { is_best_if_few(found) }
+    invariant every added, found in plans { matches_rival(found, rivals.get(added)) }
 
-    outcomes.push(next_outcome(outcomes[last]))
+    plans.push(grow(plans[last], rivals.get(last + 1)))
   }
 
-  outcomes
-}
-
-// Both plans have `count` stops. The chosen one is no worse than any assignment to the other's, and
-// is the best of all if there are few choices.
-pub spec fn is_sound(city: City, count: Int, found: Outcome) -> Bool {
-  found.chosen.city == Frozen.of(city)
-    and rules.differs_only_in_minimums(city, found.without.city)
-    and found.chosen.stops.size == count
-    and found.without.stops.size == count
-    and rules.is_best(city, found.without.stops, found.chosen.flow)
-    and if rules.has_few_choices(city, count) {
-      rules.is_best_of_all(city, count, found.chosen.flow)
-    }
-}
-
-// The plan that's priced for an extra stop is the one that asking for that many stops gives,
-// however many extra stops either run prices.
-pub proof fn priced_is_as_asked(city: City, most: Size, other_most: Size, added: Size) {
-  require city.pinned_count() + added <= most <= city.hosts.size
-  require city.pinned_count() + added <= other_most <= city.hosts.size
-  claim if outcomes_up_to(city, most) returns priced
-      and outcomes_up_to(city, other_most) returns asked {
-    identical(priced[added], asked[added])
-  }
-
-  if added > 0 { priced_is_as_asked(city, most, other_most, added - 1) }
-}
-
-// The plan without minimums is the very one that the same run gives if there are none.
-pub proof fn without_is_as_asked(city: City, plain: City, most: Size, added: Size) {
-  require city.has_minimums(), identical(plain, city.without_minimums())
-  require city.pinned_count() + added <= most <= city.hosts.size
-  claim if outcomes_up_to(city, most) returns promised
-      and outcomes_up_to(plain, most) returns asked {
-    identical(promised[added].without, asked[added].chosen)
-  }
-
-  if added > 0 { without_is_as_asked(city, plain, most, added - 1) }
-}
-
-fn first_outcome(city: City) -> Outcome {
-  claim is_sound(city, city.pinned_count(), result)
-  claim identical(result.chosen, only_pinned(city))
-  claim if city.has_minimums() {
-    result.without.city == Frozen.of(city.without_minimums())
-      and identical(result.without, only_pinned(result.without.city))
-  }
-
-  chosen = only_pinned(city)
-  proof exhaustive.pins_alone_are_best(chosen)
-  Outcome {
-    chosen,
-    without: if city.has_minimums() { only_pinned(city.without_minimums()) } else { chosen },
-  }
-}
-
-fn next_outcome(before: Outcome) -> Outcome {
-  spec count = before.chosen.stops.size
-  proved require is_sound(before.chosen.city, count, before)
-  claim is_sound(before.chosen.city, count + 1, result)
-  claim not is_better(before.chosen.city, before.chosen.flow, result.chosen.flow)
-  claim if before.chosen.city.has_minimums() {
-    identical(result.without, grow(before.without))
-  } else {
-    identical(result.chosen, grow(before.chosen))
-  }
-
-  city = before.chosen.city
-  if not city.has_minimums() {
-    chosen = grow(before.chosen)
-    return Outcome { chosen, without: chosen }
-  }
-
-  // A local search that follows the minimums can miss the hosts that one without them finds.
-  without = grow(before.without)
-
-  // Minimums don't change what's allowed, so the plan at those hosts is at least as good.
-  prove rules.is_allowed(city, without.stops, without.flow)
-  Outcome { chosen: grow(before.chosen, Plan.new(city, without.stops)), without }
+  plans
 }
 
 fn only_pinned(city: City) -> Plan { Plan.new(Frozen.of(city), plan.pinned_hosts(city)) }
 
 // Adds one stop, and lets the others move to make the most of it. `rival` is a plan that was found
-// some other way.
+// some other way, perhaps for other minimums.
 fn grow(start: Plan, rival: Plan? = none) -> Plan {
-  proved require is_rival(start, rival)
+  proved require is_rival(start.city, start.stops.size + 1, rival)
   claim is_grown_well(start, rival, result)
 
   // With few choices, this is the best, and no choice that's as good closes fewer hosts.
@@ -167,89 +59,30 @@ fn grow(start: Plan, rival: Plan? = none) -> Plan {
 
   found = grow_locally(start, rival)
   grown = exhaustive.improve(found, start.stops)
-  prove not is_better(start.city, add_best_host(start).flow, found.flow)
-  proof closing_fewest_pays_off(start, grown)
+  proof improving_keeps_promises(start, rival, found, grown)
   grown
 }
 
 // Adds one stop by medians and swaps.
 fn grow_locally(start: Plan, rival: Plan? = none) -> Plan {
-  proved require is_rival(start, rival)
+  proved require is_rival(start.city, start.stops.size + 1, rival)
   claim is_grown_well(start, rival, result)
 
   added = add_best_host(start)
   var grown = rearrange(added)
-  if rival is some(other) and other.beats(grown) { grown = swap_hosts(other) }
+  if rival is some(other) {
+    at_its_hosts = Plan.new(start.city, other.stops)
+    if at_its_hosts.beats(grown) { grown = swap_hosts(at_its_hosts) }
+  }
 
   // Each round makes the plan better or closes one host fewer, so this ends.
-  while undo_needless_move(start, grown) is some(undone) { grown = swap_hosts(undone) }
+  while undo_needless_move(start, grown) is some(undone) {
+    invariant matches_rival(grown, rival)
+
+    grown = swap_hosts(undone)
+  }
 
   grown
-}
-
-// What's promised of an extra stop, however many choices there are.
-spec fn is_grown_well(start: Plan, rival: Plan?, grown: Plan) -> Bool {
-  city = start.city
-  has_one_more_stop = grown.city == city and grown.stops.size == start.stops.size + 1
-  is_no_worse = not is_better(city, start.flow, grown.flow)
-  matches_rival = if rival is some(other) { not is_better(city, other.flow, grown.flow) }
-  matches_medians = if swap_hosts(relocate(add_best_host(start))) returns settled {
-    not is_better(city, settled.flow, grown.flow)
-  }
-
-  moves_only_to_gain = if add_best_host(start) returns added {
-    grown.stops == added.stops or is_better(city, grown.flow, added.flow)
-  }
-
-  has_one_more_stop
-    and is_no_worse
-    and matches_rival
-    and matches_medians
-    and moves_only_to_gain
-    and closures_pay_off(start, grown)
-}
-
-spec fn is_rival(start: Plan, rival: Plan?) -> Bool {
-  if rival is some(other) {
-    other.city == start.city and other.stops.size == start.stops.size + 1
-  }
-}
-
-// Putting a stop that `after` opens back at a host that it closes would be worse, however the
-// families were assigned.
-spec fn closures_pay_off(before: Plan, after: Plan) -> Bool {
-  every closed in before.stops {
-    every stop, opened in after.stops {
-      after.stops.has(closed) or before.stops.has(opened) or is_worse_moved(after, stop, closed)
-    }
-  }
-}
-
-spec fn is_worse_moved(chosen: Plan, stop: Size, host: Size) -> Bool {
-  every other: Flow {
-    if rules.is_allowed(chosen.city, chosen.stops.with_item_at(stop, host), other) {
-      is_better(chosen.city, chosen.flow, other)
-    }
-  }
-}
-
-proof fn closing_fewest_pays_off(before: Plan, after: Plan) {
-  require after.city == before.city
-  claim if exhaustive.is_unrivaled(after, before.stops) { closures_pay_off(before, after) }
-
-  if exhaustive.is_unrivaled(after, before.stops) {
-    prove every at, closed in before.stops {
-      every stop, opened in after.stops {
-        if not after.stops.has(closed) and not before.stops.has(opened) {
-          is_worse_moved(after, stop, closed)
-        }
-      }
-    } by {
-      moved = after.stops.with_item_at(stop, closed)
-      prove rules.is_choice(after.city, moved, after.stops.size)
-      count_differs_at(before.stops, at, host => moved.has(host), host => after.stops.has(host))
-    }
-  }
 }
 
 // Swaps hosts, both from where the stops are and from where their medians lead.
@@ -343,4 +176,149 @@ fn better_host(start: Plan, stop: Size) -> Plan? {
   best = try scores.find_max_by(score => score.rank())
   moved = start.with_stop_moved(stop, free[best])
   if moved.beats(start) { moved } else { none }
+}
+
+pub spec fn is_plan_for(city: City, count: Int, found: Plan) -> Bool {
+  found.city == Frozen.of(city) and found.stops.size == count
+}
+
+// If there are few choices of as many hosts, none is better.
+pub spec fn is_best_if_few(found: Plan) -> Bool {
+  if rules.has_few_choices(found.city, found.stops.size) {
+    rules.is_best_of_all(found.city, found.stops.size, found.flow)
+  }
+}
+
+pub spec fn are_rivals(city: City, rivals: [Plan]) -> Bool {
+  every added, rival in rivals { is_rival(city, city.pinned_count() + added, rival) }
+}
+
+// The rival's hosts would do for a plan with `count` stops in this city.
+pub spec fn is_rival(city: City, count: Int, rival: Plan?) -> Bool {
+  if rival is some(other) { rules.is_choice(city, other.stops, count) }
+}
+
+// What's promised of an extra stop, however many choices there are.
+spec fn is_grown_well(start: Plan, rival: Plan?, grown: Plan) -> Bool {
+  grown.city == start.city
+    and grown.stops.size == start.stops.size + 1
+    and not is_better(start.city, start.flow, grown.flow)
+    and matches_rival(grown, rival)
+    and matches_medians(start, grown)
+    and moves_only_to_gain(start, grown)
+    and closures_pay_off(start, grown)
+}
+
+// No assignment to the rival's hosts is better.
+pub spec fn matches_rival(found: Plan, rival: Plan?) -> Bool {
+  if rival is some(other) { rules.is_best(found.city, other.stops, found.flow) }
+}
+
+// The plan is at least as good as what comes of moving the stops to their users' medians.
+spec fn matches_medians(start: Plan, grown: Plan) -> Bool {
+  if swap_hosts(relocate(add_best_host(start))) returns settled {
+    not is_better(start.city, settled.flow, grown.flow)
+  }
+}
+
+// Stops move only if that beats just adding one.
+spec fn moves_only_to_gain(start: Plan, grown: Plan) -> Bool {
+  if add_best_host(start) returns added {
+    grown.stops == added.stops or is_better(start.city, grown.flow, added.flow)
+  }
+}
+
+// Putting a stop that `after` opens back at a host that it closes would be worse, however the
+// families were assigned.
+spec fn closures_pay_off(before: Plan, after: Plan) -> Bool {
+  opaque
+
+  every closed in before.stops {
+    every stop, opened in after.stops {
+      after.stops.has(closed) or before.stops.has(opened) or is_worse_moved(after, stop, closed)
+    }
+  }
+}
+
+spec fn is_worse_moved(chosen: Plan, stop: Size, host: Size) -> Bool {
+  every other: Flow {
+    if rules.is_allowed(chosen.city, chosen.stops.with_item_at(stop, host), other) {
+      is_better(chosen.city, chosen.flow, other)
+    }
+  }
+}
+
+// A plan doesn't depend on how much further the search goes.
+pub proof fn plans_start_alike(
+  city: City,
+  most: Size,
+  rivals: [Plan],
+  other_most: Size,
+  other_rivals: [Plan],
+  added: Size,
+) {
+  require city.pinned_count() + added <= most <= city.hosts.size
+  require city.pinned_count() + added <= other_most <= city.hosts.size
+  require are_rivals(city, rivals), are_rivals(city, other_rivals)
+  require every at in 0..=added { identical(rivals.get(at), other_rivals.get(at)) }
+  claim if plans_up_to(city, most, rivals) returns plans
+      and plans_up_to(city, other_most, other_rivals) returns others {
+    identical(plans[added], others[added])
+  }
+
+  if added > 0
+      and plans_up_to(city, most, rivals) returns plans
+      and plans_up_to(city, other_most, other_rivals) returns others {
+    plans_start_alike(city, most, rivals, other_most, other_rivals, added - 1)
+    prove identical(plans[added - 1], others[added - 1])
+    prove identical(rivals.get(added), other_rivals.get(added))
+    prove identical(plans[added], grow(plans[added - 1], rivals.get(added)))
+    prove identical(others[added], grow(others[added - 1], other_rivals.get(added)))
+    prove identical(plans[added], others[added])
+  }
+}
+
+// A plan that's preferred after considering every choice keeps the local search's promises.
+proof fn improving_keeps_promises(start: Plan, rival: Plan?, found: Plan, grown: Plan) {
+  require is_grown_well(start, rival, found)
+  require grown.city == found.city and grown.stops.size == found.stops.size
+  require identical(grown, found)
+    or (exhaustive.is_preferred(grown.stops, grown.flow, found, start.stops)
+      and exhaustive.is_unrivaled(grown, start.stops))
+  claim is_grown_well(start, rival, grown)
+
+  if not identical(grown, found) {
+    closing_fewest_pays_off(start, grown)
+    prove closures_pay_off(start, grown)
+    prove matches_rival(grown, rival)
+    prove not is_better(start.city, start.flow, grown.flow)
+    prove matches_medians(start, grown)
+    if add_best_host(start) returns added {
+      prove not is_better(start.city, added.flow, found.flow)
+      prove exhaustive.kept(start.stops, added.stops) == start.stops.size
+      prove exhaustive.kept(start.stops, grown.stops) <= start.stops.size
+      prove is_better(start.city, grown.flow, added.flow) by { cases found.stops == added.stops }
+    }
+
+    prove moves_only_to_gain(start, grown)
+  }
+}
+
+proof fn closing_fewest_pays_off(before: Plan, after: Plan) {
+  require after.city == before.city
+  claim if exhaustive.is_unrivaled(after, before.stops) { closures_pay_off(before, after) }
+
+  if exhaustive.is_unrivaled(after, before.stops) {
+    prove every at, closed in before.stops {
+      every stop, opened in after.stops {
+        if not after.stops.has(closed) and not before.stops.has(opened) {
+          is_worse_moved(after, stop, closed)
+        }
+      }
+    } by {
+      moved = after.stops.with_item_at(stop, closed)
+      prove rules.is_choice(after.city, moved, after.stops.size)
+      count_differs_at(before.stops, at, host => moved.has(host), host => after.stops.has(host))
+    }
+  }
 }

@@ -1,12 +1,14 @@
 import ./flow { Score }
+import ./outcomes
 import ./towns { home, host, random_city }
 
 fn score_at(city: City, stops: [Size]) -> Score {
   flow.score(city, flow.assign(city, plan.sites(city, stops)).assignments)
 }
 
-fn plans_up_to(city: City, most: Size) -> List<Plan> {
-  outcomes_up_to(city, most).map(found => found.chosen)
+// The plans as the command finds them, with those for no minimums as their rivals.
+fn full_plans_up_to(city: City, most: Size) -> List<Plan> {
+  plans_up_to(city, most, outcomes.plans_without_minimums(city, most))
 }
 
 // The plans as they would be if there were too many choices to consider them all.
@@ -18,7 +20,7 @@ fn local_plans_up_to(city: City, most: Size) -> List<Plan> {
 
 // Every small city has few choices, which would hide a mistake in the local search, so try both.
 fn either_plans_up_to(city: City, most: Size) -> List<Plan> {
-  if each(false, true) { local_plans_up_to(city, most) } else { plans_up_to(city, most) }
+  if each(false, true) { local_plans_up_to(city, most) } else { full_plans_up_to(city, most) }
 }
 
 test "the first stop moves aside for the second" {
@@ -95,7 +97,7 @@ test "a host isn't closed for nothing along with a move that helps" {
   plans = local_plans_up_to(city, 3)
   expect score_at(city, [0, 2, 5]) == score_at(city, [2, 4, 5])
   expect plans[2].stops == [6, 4] and plans[3].stops.sorted() == [2, 4, 5]
-  expect plans_up_to(city, 2)[2].beats(plans[2])
+  expect full_plans_up_to(city, 2)[2].beats(plans[2])
 }
 
 test "a pinned stop stays where nobody can reach it" {
@@ -128,8 +130,8 @@ test "no added stop and no single move would do better" (seed: u64) {
 
 test "the plan priced for an extra stop is the one found by asking for that many" (seed: u64) {
   city = random_city(seed, max_homes: 10, max_hosts: 6, max_families: 30)
-  for position, priced in plans_up_to(city, city.hosts.size) {
-    asked = plans_up_to(city, priced.stops.size)
+  for position, priced in full_plans_up_to(city, city.hosts.size) {
+    asked = full_plans_up_to(city, priced.stops.size)
     expect asked[position].stops == priced.stops and asked[position].flow == priced.flow
   }
 }
@@ -169,14 +171,14 @@ test "in 300 small cities, the search matches the best of every choice of hosts"
 test "with 30 neighborhoods and 12 hosts, no other choice of up to 4 is better" {
   var city = towns.tight_city(u64(each(0..30)), home_count: 30, host_count: 12)
   city.hosts[5].is_pinned = each(false, true)
-  for found in plans_up_to(city, 4) {
+  for found in full_plans_up_to(city, 4) {
     expect found.score() == best_of_every_choice(city, found.stops.size)
   }
 }
 
 test "no choice is better, or as good with fewer hosts closed" (seed: u64) {
   city = random_city(seed, max_homes: 6, max_hosts: 8, max_families: 3)
-  plans = plans_up_to(city, city.hosts.size)
+  plans = full_plans_up_to(city, city.hosts.size)
   for position, after in plans[1..] {
     before = plans[position].stops
     for stops in every_choice(city, after.stops.size) {
@@ -191,15 +193,13 @@ test "no choice is better, or as good with fewer hosts closed" (seed: u64) {
 // Of 17 hosts, there are too many ways to choose 8 or 9, but not 7 or 10.
 test "across the limit and back, an extra stop is as priced, and moves nothing without a gain" {
   city = towns.tight_city(u64(each(0..3)), home_count: 30, host_count: 17)
-  outcomes = outcomes_up_to(city, 10)
-  plans = outcomes.map(found => found.chosen)
-  expect plans_up_to(city, 8) == plans[..9]
+  rivals = outcomes.plans_without_minimums(city, 10)
+  plans = plans_up_to(city, 10, rivals)
+  expect full_plans_up_to(city, 8) == plans[..9]
   for count in 7..=10 {
     (before, after) = (plans[count - 1], plans[count])
     expect not before.beats(after)
-    if count is 8 | 9 {
-      expect after == grow_locally(before, Plan.new(after.city, outcomes[count].without.stops))
-    }
+    if count is 8 | 9 { expect after == grow_locally(before, rivals.get(count)) }
 
     for closed in before.stops.filter(open => not after.stops.has(open)) {
       expect after.beats(add_best_host(before))
@@ -210,24 +210,8 @@ test "across the limit and back, an extra stop is as priced, and moves nothing w
   }
 }
 
-test "the plan without minimums is the one that a city with none gets" (seed: u64) {
-  city = random_city(seed, max_homes: 10, max_hosts: 6, max_families: 30)
-  var plain = copy city
-  for edit place in plain.neighborhoods { place.minimum = 0 }
-  expect outcomes_up_to(city, city.hosts.size).map(found => found.without)
-    == plans_up_to(plain, city.hosts.size)
-}
-
-// Of 52 hosts, there are too many ways to choose 3.
-test "beyond the limit, a plan is never worse than the one without minimums" {
-  city = towns.tight_city(u64(each(0..30)), home_count: 12, host_count: 52)
-  for found in outcomes_up_to(city, 4) {
-    expect not flow.score(city, found.without.flow.assignments).beats(found.chosen.score())
-  }
-}
-
-test "the hosts that are found without minimums are taken up where the local search misses them" {
+test "a rival's hosts are taken up where the local search misses them" {
   city = towns.tight_city(1, home_count: 12, host_count: 52)
-  found = outcomes_up_to(city, 3)
-  expect found[3].chosen.beats(grow(found[2].chosen)) == city.has_minimums()
+  plans = full_plans_up_to(city, 3)
+  expect plans[3].beats(grow(plans[2])) == city.has_minimums()
 }
