@@ -92,11 +92,12 @@ pub fn longest_trip(assignments: [Assignment]) -> Miles? {
 }
 
 // Leaves the least shortfall that the capacities and the trip limit allow, then serves as many
-// families as they allow, with the least total travel. The assignments are in order of
-// neighborhood, and then of stop.
+// families as they allow, with the least total travel.
 pub fn assign(city: City, stops: [Stop]) -> Flow { assign_with_prices(city, stops).0 }
 
 pub fn assign_with_prices(city: City, stops: [Stop]) -> (Flow, Prices) {
+  claim are_in_order(result.0.assignments)
+
   homes = city.neighborhoods
   groups = groups_of(city)
   var offers = stops.map(site => Offer {
@@ -120,7 +121,13 @@ pub fn assign_with_prices(city: City, stops: [Stop]) -> (Flow, Prices) {
 
   var assignments = List<Assignment>()
   for neighborhood, home in homes {
+    invariant are_in_order(assignments)
+      and every sent in assignments { sent.neighborhood < neighborhood }
+
     for stop, site in stops {
+      invariant are_in_order(assignments)
+        and every sent in assignments { (sent.neighborhood, sent.stop) < (neighborhood, stop) }
+
       families = received[stop][neighborhood]
       if families == 0 { continue }
       assignments.push(Assignment {
@@ -135,6 +142,14 @@ pub fn assign_with_prices(city: City, stops: [Stop]) -> (Flow, Prices) {
   tolls = intakes[..stops.size].map(intake => Size(intake.price))
   prices = Prices { rates: Rates { reward: penalty, fine: penalty }, tolls }
   (Flow { assignments, unserved: received[stops.size] }, prices)
+}
+
+// The assignments are in order of neighborhood, and then of stop.
+pub spec fn are_in_order(assignments: [Assignment]) -> Bool {
+  every next in 1..assignments.size {
+    (a, b) = (assignments[next - 1], assignments[next])
+    (a.neighborhood, a.stop) < (b.neighborhood, b.stop)
+  }
 }
 
 // The groups are in the order of the neighborhoods' rows, which is what settles ties.

@@ -1,7 +1,8 @@
 // Pairs the plan for each number of stops with the one that there would be with no minimums, so
 // that the report can show what the minimums cost.
 import ./city { City }
-import ./plan { Plan, is_in_row_order }
+import ./plan { Plan }
+import ./row_order { in_row_order, is_in_row_order }
 import ./rules { is_better }
 import ./search
 
@@ -88,11 +89,11 @@ fn Outcome.new(found: Plan, plain: Plan?) -> Outcome {
   claim not is_better(found.city, found.flow, result.chosen.flow)
     and not is_better(found.city, result.chosen.flow, found.flow)
 
-  chosen = found.in_row_order()
+  chosen = in_row_order(found)
   other = plain else return Outcome { chosen, without: none }
 
   // In row order, this may have less shortfall than it did, but the chosen plan is still no worse.
-  without = other.in_row_order()
+  without = in_row_order(other)
   prove rules.is_allowed(found.city, without.stops, without.flow)
   proof rules.best_in_any_order(found.city, other.stops, without.stops, found.flow)
   Outcome { chosen, without }
@@ -108,7 +109,7 @@ pub spec fn is_made_of(outcome: Outcome, found: Plan, plain: Plan?) -> Bool {
 }
 
 spec fn is_reordered(ordered: Plan, found: Plan) -> Bool {
-  found.in_row_order() returns _ and identical(ordered, found.in_row_order())
+  in_row_order(found) returns _ and identical(ordered, in_row_order(found))
 }
 
 // The outcome that's priced for an extra stop is the one that asking for that many stops gives,

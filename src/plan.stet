@@ -24,13 +24,6 @@ pub fn sites(city: City, stops: [Size]) -> List<Stop> {
   stops.map(host => Stop { at: city.hosts[host].at, capacity: city.hosts[host].capacity })
 }
 
-// Ties between assignments fall by the order of the stops. These are settled by the order of the
-// hosts' rows, so they don't depend on which stops are pinned or on how the others were found.
-pub fn is_in_row_order(chosen: Plan) -> Bool {
-  chosen.stops.is_sorted()
-    and chosen.flow == flow.assign(chosen.city, sites(chosen.city, chosen.stops))
-}
-
 // Returns the score that a plan at these hosts would have. The search tries thousands of choices,
 // and only pays for checking those that it makes into plans.
 pub fn trial_score(city: City, stops: [Size]) -> Score {
@@ -117,25 +110,6 @@ pub fn Plan.beats(self, other: Plan) -> Bool {
 }
 
 pub fn Plan.host(self, stop: Size) -> read Host { @city.hosts[@stops[stop]] }
-
-pub fn Plan.stop_at(self, host: Size) -> Size {
-  proved require @stops.has(host)
-  claim result < @stops.size and @stops[result] == host
-
-  @stops.find(host) else panic("the host has a stop")
-}
-
-// Returns the plan at the same hosts that doesn't depend on the order that they were found in.
-pub fn Plan.in_row_order(self) -> Plan {
-  claim result.city == @city and result.stops == @stops.sorted() and is_in_row_order(result)
-  claim not rules.is_better(@city, @flow, result.flow)
-    and not rules.is_better(@city, result.flow, @flow)
-
-  reordered = Plan.new(@city, @stops.sorted())
-  proof rules.best_in_any_order(@city, @stops, reordered.stops, @flow)
-  proof rules.best_in_any_order(@city, reordered.stops, @stops, reordered.flow)
-  reordered
-}
 
 pub fn Plan.with_stop_at(self, host: Size) -> Plan {
   proved require host < @city.hosts.size and not @stops.has(host)
@@ -247,21 +221,5 @@ pub proof fn promises_come_first(chosen: Plan, short: Size, position: Size) {
       home => rules.shortfall_at(chosen.city, traded.assignments, home),
     )
     prove rules.is_better(chosen.city, traded, chosen.flow)
-  }
-}
-
-// The same stops get the same assignments, whichever of them are pinned.
-pub proof fn pins_change_no_assignment(a: Plan, b: Plan) {
-  require a.city.neighborhoods == b.city.neighborhoods and a.city.max_trip == b.city.max_trip
-  require a.city.hosts.size == b.city.hosts.size
-  require every position, host in a.city.hosts {
-    host.at == b.city.hosts[position].at and host.capacity == b.city.hosts[position].capacity
-  }
-
-  require rules.are_same_hosts(a.stops, b.stops)
-  claim if is_in_row_order(a) and is_in_row_order(b) { a.stops == b.stops and a.flow == b.flow }
-
-  if a.stops.is_sorted() and b.stops.is_sorted() {
-    same_members_sorted(a.stops, b.stops, (x, y) => x < y)
   }
 }

@@ -1,5 +1,4 @@
-// Words a plan for the staff. They compare reports from week to week, so stops are listed in the
-// order of their hosts' rows, whatever order the search left them in.
+// Words the outcomes for the staff. Their plans are in row order, so nothing here sorts.
 import unicode
 import ./city { City, Neighborhood }
 import ./exhaustive
@@ -105,17 +104,13 @@ fn summary(chosen: Plan) -> Table {
 
 fn stops(chosen: Plan) -> Table {
   claim result.rows.size == chosen.stops.size
-  claim every position, host in chosen.stops.sorted() {
-    every stop in 0..chosen.stops.size {
-      if chosen.stops[stop] == host { result.rows[position] == stop_row(chosen, stop) }
-    }
-  }
+  claim every stop in 0..chosen.stops.size { result.rows[stop] == stop_row(chosen, stop) }
 
   Table {
     title: "Stops",
     header: ["Host", "Families", "Capacity", "Average", "Longest", "Pinned"],
     alignments: [:left, :right, :right, :right, :right],
-    rows: chosen.stops.sorted().map(host => stop_row(chosen, chosen.stop_at(host))),
+    rows: List.filled_by(chosen.stops.size, stop => stop_row(chosen, stop)),
   }
 }
 
@@ -154,9 +149,8 @@ fn skipped_hosts(city: City) -> Table {
 }
 
 fn assignments(chosen: Plan) -> Table {
-  spec listed = by_rows(chosen)
-  claim result.rows.size == listed.size
-  claim every position, sent in listed {
+  claim result.rows.size == chosen.flow.assignments.size
+  claim every position, sent in chosen.flow.assignments {
     home = chosen.city.neighborhoods[sent.neighborhood]
     host = chosen.city.hosts[chosen.stops[sent.stop]]
     result.rows[position]
@@ -167,25 +161,13 @@ fn assignments(chosen: Plan) -> Table {
     title: "Assignments",
     header: ["Neighborhood", "Families", "Trip", "Stop"],
     alignments: [:left, :right, :right],
-    rows: by_rows(chosen).map(sent => [
+    rows: chosen.flow.assignments.map(sent => [
       chosen.city.neighborhoods[sent.neighborhood].name,
       sent.families.with_commas(),
       "{sent.trip}",
       chosen.host(sent.stop).name,
     ]),
   }
-}
-
-// Returns the assignments in the order of the neighborhoods' rows, and then of the hosts'.
-fn by_rows(chosen: Plan) -> List<Assignment> {
-  claim is_permutation(result, chosen.flow.assignments)
-  claim every next in 1..result.size {
-    (a, b) = (result[next - 1], result[next])
-    a.neighborhood < b.neighborhood
-      or (a.neighborhood == b.neighborhood and chosen.stops[a.stop] <= chosen.stops[b.stop])
-  }
-
-  chosen.flow.assignments.sorted_by(sent => (sent.neighborhood, chosen.stops[sent.stop]))
 }
 
 fn unserved(chosen: Plan) -> Table {
@@ -412,8 +394,8 @@ fn extra_stop(before: Plan, after: Plan) -> Text {
 // Returns a line for each host to open or close. There are none if the change would gain nothing.
 fn changes(before: Plan, after: Plan) -> List<Text> {
   proved require after.city == before.city
-  spec opened = after.stops.sorted().filter(host => not before.stops.has(host))
-  spec closed = before.stops.sorted().filter(host => not after.stops.has(host))
+  spec opened = after.stops.filter(host => not before.stops.has(host))
+  spec closed = before.stops.filter(host => not after.stops.has(host))
   claim if rules.is_better(after.city, after.flow, before.flow) {
     result.size == opened.size + closed.size
       and (every at, host in opened { result[at] == change("Open", after, host) })
@@ -423,8 +405,8 @@ fn changes(before: Plan, after: Plan) -> List<Text> {
   }
 
   if not after.beats(before) { return [] }
-  opening = after.stops.sorted().filter(host => not before.stops.has(host))
-  closing = before.stops.sorted().filter(host => not after.stops.has(host))
+  opening = after.stops.filter(host => not before.stops.has(host))
+  closing = before.stops.filter(host => not after.stops.has(host))
   opening.map(host => change("Open", after, host))
     + closing.map(host => change("Close", before, host))
 }

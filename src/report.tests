@@ -1,3 +1,4 @@
+import ./row_order { in_row_order }
 import ./towns { home, host, promised }
 
 test "a plan lists its stops, its assignments, and why each family is unserved" {
@@ -43,7 +44,7 @@ test "stops are listed in the order of the hosts' rows, whatever order they were
   })
 
   found = each([0, 1, 2], [0, 2, 1], [1, 0, 2], [1, 2, 0], [2, 0, 1], [2, 1, 0])
-  after = Plan.new(city, found.map(position => Size(position)))
+  after = in_row_order(Plan.new(city, found.map(position => Size(position))))
   expect stops(after).rows.map(row => row[0]) == ["host 3 0", "host 1 0", "host 2 0"]
   expect assignments(after).rows == [
     ["home 9 0", "10", "6.00", "host 3 0"],
@@ -52,7 +53,7 @@ test "stops are listed in the order of the hosts' rows, whatever order they were
     ["home 0 0", "4", "1.00", "host 1 0"],
   ]
 
-  expect changes(Plan.new(city, [4, 3]), after).map(line => "{line.trim()}")
+  expect changes(in_row_order(Plan.new(city, [4, 3])), after).map(line => "{line.trim()}")
     == ["Open host 3 0", "Open host 1 0", "Open host 2 0", "Close host 30 0", "Close host 20 0"]
 }
 
