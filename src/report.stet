@@ -66,34 +66,29 @@ fn further_section(section: Table) -> Text {
 }
 
 fn summary(chosen: Plan) -> Table {
-  spec served = rules.served(chosen.flow.assignments)
-  spec families = chosen.city.neighborhoods.sum(home => home.families)
-  spec extra = if chosen.city.has_minimums() { 1 } else { 0 }
-  claim result.rows.size == 5 + extra
-  claim result.rows[0] == ["Families served", decimal_with_commas(served)]
-  claim result.rows[1] == ["Families unserved", decimal_with_commas(families - served)]
-  claim if chosen.city.has_minimums() {
-    result.rows[2]
-      == ["Shortfall", decimal_with_commas(rules.shortfall(chosen.city, chosen.flow.assignments))]
+  spec city = chosen.city
+  spec assigned = chosen.flow.assignments
+  spec families = city.neighborhoods.sum(home => home.families)
+  spec served = ["Families served", decimal_with_commas(rules.served(assigned))]
+  spec unserved = ["Families unserved", decimal_with_commas(families - rules.served(assigned))]
+  spec shortfall = ["Shortfall", decimal_with_commas(rules.shortfall(city, assigned))]
+  spec average = ["Average trip", average_trip(assigned)]
+  spec longest = ["Longest trip", longest_trip(assigned)]
+  spec limit = ["Trip limit", "{city.max_trip}"]
+  claim if city.has_minimums() {
+    result.rows == [served, unserved, shortfall, average, longest, limit]
+  } else {
+    result.rows == [served, unserved, average, longest, limit]
   }
 
-  claim result.rows[2 + extra] == ["Average trip", average_trip(chosen.flow.assignments)]
-  claim result.rows[3 + extra] == ["Longest trip", longest_trip(chosen.flow.assignments)]
-  claim result.rows[4 + extra] == ["Trip limit", "{chosen.city.max_trip}"]
-
-  sent = chosen.flow.assignments
-  var rows: List<List<Text>> = [
-    ["Families served", chosen.score().served.with_commas()],
-    ["Families unserved", chosen.unserved().with_commas()],
-    ["Average trip", average_trip(sent)],
-    ["Longest trip", longest_trip(sent)],
-    ["Trip limit", "{chosen.city.max_trip}"],
-  ]
-
-  if chosen.city.has_minimums() {
-    rows.insert(2, ["Shortfall", chosen.score().shortfall.with_commas()])
-  }
-
+  score = chosen.score()
+  var rows = List<List<Text>>()
+  rows.push(["Families served", score.served.with_commas()])
+  rows.push(["Families unserved", chosen.unserved().with_commas()])
+  if chosen.city.has_minimums() { rows.push(["Shortfall", score.shortfall.with_commas()]) }
+  rows.push(["Average trip", average_trip(chosen.flow.assignments)])
+  rows.push(["Longest trip", longest_trip(chosen.flow.assignments)])
+  rows.push(["Trip limit", "{chosen.city.max_trip}"])
   Table {
     title: "Plan for {chosen.stops.size.with_noun("stop")} (trips are in miles, one way)",
     header: [],
@@ -329,39 +324,63 @@ fn comparison(plans: [Plan]) -> Table {
   }
 }
 
+// The figures by which plans are compared, from left to right.
+table Column  | heading: Str {
+  served      | "Served"
+  unserved    | "Unserved"
+  shortfall   | "Shortfall"
+  average     | "Average"
+  longest     | "Longest"
+  total_miles | "Total miles"
+}
+
+fn columns(city: City) -> List<Column> {
+  claim if city.has_minimums() {
+    result == [:served, :unserved, :shortfall, :average, :longest, :total_miles]
+  } else {
+    result == [:served, :unserved, :average, :longest, :total_miles]
+  }
+
+  Column.all.filter(column => column != :shortfall or city.has_minimums())
+}
+
 fn comparison_header(label: Str, city: City) -> List<Text> {
-  var header: List<Text> = [label, "Served", "Unserved", "Average", "Longest", "Total miles"]
-  if city.has_minimums() { header.insert(3, "Shortfall") }
-  header
+  claim result.size == 1 + columns(city).size and result[0] == label
+  claim every position, column in columns(city) { result[1..][position] == column.heading }
+
+  ["{label}"] + columns(city).map(column => "{column.heading}")
+}
+
+fn comparison_row(label: Str, compared: Plan, promised: City) -> List<Text> {
+  claim result.size == 1 + columns(promised).size and result[0] == label
+  claim every position, column in columns(promised) {
+    result[1..][position] == figure(column, compared, promised)
+  }
+
+  ["{label}"] + columns(promised).map(column => figure(column, compared, promised))
 }
 
 // The shortfall is measured against the minimums of `promised`, which the plan may have ignored.
-fn comparison_row(label: Str, option: Plan, promised: City) -> List<Text> {
-  spec sent = option.flow.assignments
-  spec families = option.city.neighborhoods.sum(home => home.families)
-  spec extra = if promised.has_minimums() { 1 } else { 0 }
-  claim result.size == 6 + extra and result[0] == label
-  claim result[1] == decimal_with_commas(rules.served(sent))
-  claim result[2] == decimal_with_commas(families - rules.served(sent))
-  claim if promised.has_minimums() {
-    result[3] == decimal_with_commas(rules.shortfall(promised, sent))
+fn figure(column: Column, compared: Plan, promised: City) -> Text {
+  spec assigned = compared.flow.assignments
+  spec families = compared.city.neighborhoods.sum(home => home.families)
+  claim match column {
+    :served => result == decimal_with_commas(rules.served(assigned))
+    :unserved => result == decimal_with_commas(families - rules.served(assigned))
+    :shortfall => result == decimal_with_commas(rules.shortfall(promised, assigned))
+    :average => result == average_trip(assigned)
+    :longest => result == longest_trip(assigned)
+    :total_miles => result == miles(flow.total_travel(assigned))
   }
 
-  claim result[3 + extra] == average_trip(sent) and result[4 + extra] == longest_trip(sent)
-  claim result[5 + extra] == miles(flow.total_travel(sent))
-
-  score = flow.score(promised, option.flow.assignments)
-  var row: List<Text> = [
-    label,
-    score.served.with_commas(),
-    option.unserved().with_commas(),
-    average_trip(option.flow.assignments),
-    longest_trip(option.flow.assignments),
-    miles(score.travel),
-  ]
-
-  if promised.has_minimums() { row.insert(3, score.shortfall.with_commas()) }
-  row
+  match column {
+    :served => flow.total_served(compared.flow.assignments).with_commas()
+    :unserved => compared.unserved().with_commas()
+    :shortfall => flow.score(promised, compared.flow.assignments).shortfall.with_commas()
+    :average => average_trip(compared.flow.assignments)
+    :longest => longest_trip(compared.flow.assignments)
+    :total_miles => miles(flow.total_travel(compared.flow.assignments))
+  }
 }
 
 // Returns the remark on each extra stop, and then says if there can be no more.
