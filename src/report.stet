@@ -43,18 +43,18 @@ pub fn whole(found: [Outcome], extra: Int) -> Text {
 fn describe(chosen: Plan) -> Text {
   claim result
     == summary(chosen).text()
-      + further_section(stops(chosen))
-      + further_section(skipped_hosts(chosen.city))
-      + further_section(assignments(chosen))
-      + further_section(unserved(chosen))
-      + further_section(short_of_minimums(chosen))
+      + further_section(stop_table(chosen))
+      + further_section(skipped_table(chosen.city))
+      + further_section(assignment_table(chosen))
+      + further_section(unserved_table(chosen))
+      + further_section(shortfall_table(chosen))
 
   var text = summary(chosen).text()
-  text += further_section(stops(chosen))
-  text += further_section(skipped_hosts(chosen.city))
-  text += further_section(assignments(chosen))
-  text += further_section(unserved(chosen))
-  text += further_section(short_of_minimums(chosen))
+  text += further_section(stop_table(chosen))
+  text += further_section(skipped_table(chosen.city))
+  text += further_section(assignment_table(chosen))
+  text += further_section(unserved_table(chosen))
+  text += further_section(shortfall_table(chosen))
   text
 }
 
@@ -97,7 +97,7 @@ fn summary(chosen: Plan) -> Table {
   }
 }
 
-fn stops(chosen: Plan) -> Table {
+fn stop_table(chosen: Plan) -> Table {
   claim result.rows.size == chosen.stops.size
   claim every stop in 0..chosen.stops.size { result.rows[stop] == stop_row(chosen, stop) }
 
@@ -111,27 +111,27 @@ fn stops(chosen: Plan) -> Table {
 
 fn stop_row(chosen: Plan, stop: Size) -> List<Text> {
   require stop < chosen.stops.size
-  spec listed = chosen.city.hosts[chosen.stops[stop]]
+  spec site = chosen.city.hosts[chosen.stops[stop]]
   spec users = chosen.flow.assignments.filter(sent => sent.stop == stop)
-  claim result.size == 6 and result[0] == listed.name
+  claim result.size == 6 and result[0] == site.name
   claim result[1] == decimal_with_commas(rules.load(chosen.flow.assignments, stop))
-  claim result[2] == decimal_with_commas(listed.capacity)
+  claim result[2] == decimal_with_commas(site.capacity)
   claim result[3] == average_trip(users) and result[4] == longest_trip(users)
-  claim (result[5] == "yes") == listed.is_pinned
+  claim (result[5] == "yes") == site.is_pinned
 
   host = chosen.host(stop)
-  sent = chosen.flow.assignments.filter(assignment => assignment.stop == stop)
+  assigned = chosen.flow.assignments.filter(sent => sent.stop == stop)
   [
     host.name,
-    flow.total_served(sent).with_commas(),
+    flow.total_served(assigned).with_commas(),
     host.capacity.with_commas(),
-    average_trip(sent),
-    longest_trip(sent),
+    average_trip(assigned),
+    longest_trip(assigned),
     if host.is_pinned { "yes" } else { "no" },
   ]
 }
 
-fn skipped_hosts(city: City) -> Table {
+fn skipped_table(city: City) -> Table {
   claim result.rows.size == city.skipped.size
   claim every position, host in city.skipped { result.rows[position] == [host.name] }
 
@@ -143,7 +143,7 @@ fn skipped_hosts(city: City) -> Table {
   }
 }
 
-fn assignments(chosen: Plan) -> Table {
+fn assignment_table(chosen: Plan) -> Table {
   claim result.rows.size == chosen.flow.assignments.size
   claim every position, sent in chosen.flow.assignments {
     home = chosen.city.neighborhoods[sent.neighborhood]
@@ -165,35 +165,39 @@ fn assignments(chosen: Plan) -> Table {
   }
 }
 
-fn unserved(chosen: Plan) -> Table {
+fn unserved_table(chosen: Plan) -> Table {
   spec homes = chosen.city.neighborhoods
-  spec short = range_list(0, homes.size).filter(home => chosen.flow.unserved[home] > 0)
-  claim result.rows.size == short.size
-  claim every position, home in short { result.rows[position] == unserved_row(chosen, home) }
+  spec with_unserved =
+    range_list(0, homes.size).filter(neighborhood => chosen.flow.unserved[neighborhood] > 0)
+  claim result.rows.size == with_unserved.size
+  claim every position, neighborhood in with_unserved {
+    result.rows[position] == unserved_row(chosen, neighborhood)
+  }
 
   var left_out = List<Size>()
-  for home, families in chosen.flow.unserved {
-    invariant left_out == range_list(0, home).filter(earlier => chosen.flow.unserved[earlier] > 0)
+  for neighborhood, families in chosen.flow.unserved {
+    invariant left_out
+      == range_list(0, neighborhood).filter(earlier => chosen.flow.unserved[earlier] > 0)
 
-    if families > 0 { left_out.push(home) }
+    if families > 0 { left_out.push(neighborhood) }
   }
 
   Table {
     title: "Unserved",
     header: ["Neighborhood", "Families", "Why"],
     alignments: [:left, :right],
-    rows: left_out.map(home => unserved_row(chosen, home)),
+    rows: left_out.map(neighborhood => unserved_row(chosen, neighborhood)),
   }
 }
 
 fn unserved_row(chosen: Plan, neighborhood: Size) -> List<Text> {
   require neighborhood < chosen.city.neighborhoods.size
-  spec listed = chosen.city.neighborhoods[neighborhood]
+  spec place = chosen.city.neighborhoods[neighborhood]
   spec served = rules.sent_from(chosen.flow.assignments, neighborhood)
   claim result == [
-    listed.name,
-    decimal_with_commas(listed.families - served),
-    obstacle(chosen, listed).explanation,
+    place.name,
+    decimal_with_commas(place.families - served),
+    obstacle(chosen, place).explanation,
   ]
 
   home = chosen.city.neighborhoods[neighborhood]
@@ -219,37 +223,40 @@ fn obstacle(chosen: Plan, home: Neighborhood) -> Obstacle {
   }
 }
 
-fn short_of_minimums(chosen: Plan) -> Table {
-  spec short = range_list(0, chosen.city.neighborhoods.size)
-    .filter(home => rules.shortfall_at(chosen.city, chosen.flow.assignments, home) > 0)
-  claim result.rows.size == short.size
-  claim every position, home in short { result.rows[position] == shortfall_row(chosen, home) }
+fn shortfall_table(chosen: Plan) -> Table {
+  spec below_minimum = range_list(0, chosen.city.neighborhoods.size).filter(
+    neighborhood => rules.shortfall_at(chosen.city, chosen.flow.assignments, neighborhood) > 0
+  )
+  claim result.rows.size == below_minimum.size
+  claim every position, neighborhood in below_minimum {
+    result.rows[position] == shortfall_row(chosen, neighborhood)
+  }
 
-  var listed = List<Size>()
-  for home, families in flow.shortfalls(chosen.city, chosen.flow.assignments) {
-    invariant listed == range_list(0, home)
+  var owed = List<Size>()
+  for neighborhood, families in flow.shortfalls(chosen.city, chosen.flow.assignments) {
+    invariant owed == range_list(0, neighborhood)
       .filter(earlier => rules.shortfall_at(chosen.city, chosen.flow.assignments, earlier) > 0)
 
-    if families > 0 { listed.push(home) }
+    if families > 0 { owed.push(neighborhood) }
   }
 
   Table {
     title: "Short of their minimums",
     header: ["Neighborhood", "Minimum", "Served", "Shortfall"],
     alignments: [:left, :right, :right, :right],
-    rows: listed.map(home => shortfall_row(chosen, home)),
+    rows: owed.map(neighborhood => shortfall_row(chosen, neighborhood)),
   }
 }
 
 fn shortfall_row(chosen: Plan, neighborhood: Size) -> List<Text> {
   require neighborhood < chosen.city.neighborhoods.size
-  spec listed = chosen.city.neighborhoods[neighborhood]
-  spec sent = rules.sent_from(chosen.flow.assignments, neighborhood)
+  spec place = chosen.city.neighborhoods[neighborhood]
+  spec received = rules.sent_from(chosen.flow.assignments, neighborhood)
   claim result == [
-    listed.name,
-    decimal_with_commas(listed.minimum),
-    decimal_with_commas(sent),
-    decimal_with_commas(listed.minimum - sent),
+    place.name,
+    decimal_with_commas(place.minimum),
+    decimal_with_commas(received),
+    decimal_with_commas(place.minimum - received),
   ]
 
   home = chosen.city.neighborhoods[neighborhood]
@@ -311,8 +318,8 @@ fn gains(plans: [Plan]) -> Text {
 fn comparison(plans: [Plan]) -> Table {
   require plans.size > 0
   claim result.rows.size == plans.size
-  claim every position, option in plans {
-    result.rows[position] == comparison_row("{option.stops.size}", option, option.city)
+  claim every position, priced in plans {
+    result.rows[position] == comparison_row("{priced.stops.size}", priced, priced.city)
   }
 
   header = comparison_header("Stops", plans[0].city)
@@ -320,7 +327,7 @@ fn comparison(plans: [Plan]) -> Table {
     title: "Gain from each extra stop",
     alignments: List.filled(header.size, :right),
     header,
-    rows: plans.map(option => comparison_row("{option.stops.size}", option, option.city)),
+    rows: plans.map(priced => comparison_row("{priced.stops.size}", priced, priced.city)),
   }
 }
 
@@ -430,12 +437,12 @@ fn changes(before: Plan, after: Plan) -> List<Text> {
     + closing.map(host => change("Close", before, host))
 }
 
-fn change(verb: Str, option: Plan, host: Size) -> Text {
-  require host < option.city.hosts.size
-  claim result.ends_with(unicode.format_table([["{verb} {option.city.hosts[host].name}"]], []))
+fn change(verb: Str, priced: Plan, host: Size) -> Text {
+  require host < priced.city.hosts.size
+  claim result.ends_with(unicode.format_table([["{verb} {priced.city.hosts[host].name}"]], []))
 
   // As a table's cell, the name is made safe to print in the same way as everywhere else.
-  "    " + unicode.format_table([["{verb} {option.city.hosts[host].name}"]], [])
+  "    " + unicode.format_table([["{verb} {priced.city.hosts[host].name}"]], [])
 }
 
 // Newly served families travel too, so a better plan can have more miles in all. One that cuts the
@@ -525,21 +532,21 @@ fn warning(plans: [Plan]) -> Text {
 
 // Returns the fewest and the most stops among the plans that have too many ways to choose.
 fn unsure_range(plans: [Plan]) -> (Size, Size)? {
-  claim every option in plans {
-    rules.has_few_choices(option.city, option.stops.size)
-      or (result is some((fewest, most)) and fewest <= option.stops.size <= most)
+  claim every priced in plans {
+    rules.has_few_choices(priced.city, priced.stops.size)
+      or (result is some((fewest, most)) and fewest <= priced.stops.size <= most)
   }
 
   claim if result is some((fewest, most)) {
     every count in [fewest, most] {
-      any option in plans {
-        option.stops.size == count and not rules.has_few_choices(option.city, count)
+      any priced in plans {
+        priced.stops.size == count and not rules.has_few_choices(priced.city, count)
       }
     }
   }
 
-  unsure = plans.filter(option => exhaustive.has_too_many_choices(option))
-  counts = unsure.map(option => Size(option.stops.size))
+  unsure = plans.filter(priced => exhaustive.has_too_many_choices(priced))
+  counts = unsure.map(priced => Size(priced.stops.size))
   (try counts.min(), try counts.max())
 }
 
@@ -551,20 +558,24 @@ fn range_of_stops(fewest: Size, most: Size) -> Text {
   }
 }
 
-fn average_trip(sent: [Assignment]) -> Text {
-  claim if flow.average_trip(sent) is some(average) {
+fn average_trip(assigned: [Assignment]) -> Text {
+  claim if flow.average_trip(assigned) is some(average) {
     result == miles(average)
   } else {
     result == "-"
   }
 
-  miles(flow.average_trip(sent) else return "-")
+  miles(flow.average_trip(assigned) else return "-")
 }
 
-fn longest_trip(sent: [Assignment]) -> Text {
-  claim if flow.longest_trip(sent) is some(longest) { result == "{longest}" } else { result == "-" }
+fn longest_trip(assigned: [Assignment]) -> Text {
+  claim if flow.longest_trip(assigned) is some(longest) {
+    result == "{longest}"
+  } else {
+    result == "-"
+  }
 
-  longest = flow.longest_trip(sent) else return "-"
+  longest = flow.longest_trip(assigned) else return "-"
   "{longest}"
 }
 

@@ -45,8 +45,8 @@ test "stops are listed in the order of the hosts' rows, whatever order they were
 
   found = each([0, 1, 2], [0, 2, 1], [1, 0, 2], [1, 2, 0], [2, 0, 1], [2, 1, 0])
   after = in_row_order(Plan.new(city, found.map(position => Size(position))))
-  expect stops(after).rows.map(row => row[0]) == ["host 3 0", "host 1 0", "host 2 0"]
-  expect assignments(after).rows == [
+  expect stop_table(after).rows.map(row => row[0]) == ["host 3 0", "host 1 0", "host 2 0"]
+  expect assignment_table(after).rows == [
     ["home 9 0", "10", "6.00", "host 3 0"],
     ["home 9 0", "5", "8.00", "host 1 0"],
     ["home 9 0", "10", "7.00", "host 2 0"],
@@ -65,7 +65,7 @@ test "skipped hosts are the reason only if no other host is in reach" {
     max_trip: 2,
   }
 
-  expect unserved(Plan.new(Frozen.of(city), [0])).rows == [
+  expect unserved_table(Plan.new(Frozen.of(city), [0])).rows == [
     ["home 0 0", "4", "the stops within the limit are full"],
     ["home 10 0", "9", "no stop is within the limit"],
     ["home 20 0", "9", "only skipped hosts are within the limit"],
@@ -157,7 +157,7 @@ test "a plan with minimums shows its shortfall, who is short, and what the minim
   chosen = Plan.new(Frozen.of(city), [0])
   without = Plan.new(Frozen.of(city.without_minimums()), [0])
   expect summary(chosen).rows[2] == ["Shortfall", "1,210"]
-  expect further_section(short_of_minimums(chosen)) + cost_of_minimums(chosen, without) == """
+  expect further_section(shortfall_table(chosen)) + cost_of_minimums(chosen, without) == """
 
     Short of their minimums
       Neighborhood  Minimum  Served  Shortfall
