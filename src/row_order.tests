@@ -1,14 +1,40 @@
 import server/scenarios { CommandResult }
 import ./city { City, Families }
-import ./command { expect_run }
+import ./command { expect_run, printed_rows }
 import ./outcomes
-import ./towns
+import ./report { gains }
+import ./report/plan_tables { describe }
+import ./towns { home, host }
 
 // Returns each assignment's neighborhood, host and families.
 fn by_host(found: Plan) -> List<(Size, Size, Families)> {
   found.flow.assignments
     .map(sent => (sent.neighborhood, found.stops[sent.stop], sent.families))
     .sorted()
+}
+
+test "stops are listed in the order of the hosts' rows, whatever order they were found in" {
+  city = Frozen.of(City {
+    neighborhoods: [home(9, 25), home(0, 4)],
+    hosts: [host(3, 10), host(1, 10), host(2, 10), host(30, 10), host(20, 10)],
+    max_trip: 9,
+  })
+
+  found = each([0, 1, 2], [0, 2, 1], [1, 0, 2], [1, 2, 0], [2, 0, 1], [2, 1, 0])
+  after = in_row_order(Plan.new(city, found.map(position => Size(position))))
+  tables = describe(after)
+  expect printed_rows(tables, "Stops")[1..].map(row => row[..3].join(" "))
+    == ["host 3 0", "host 1 0", "host 2 0"]
+  expect printed_rows(tables, "Assignments")[1..].map(row => row.join(" ")) == [
+    "home 9 0 10 6.00 host 3 0",
+    "home 9 0 5 8.00 host 1 0",
+    "home 9 0 10 7.00 host 2 0",
+    "home 0 0 4 1.00 host 1 0",
+  ]
+
+  before = in_row_order(Plan.new(city, [4, 3]))
+  expect printed_rows(gains([before, after]), "  Stop ").map(row => row.join(" "))
+    == ["Open host 3 0", "Open host 1 0", "Open host 2 0", "Close host 30 0", "Close host 20 0"]
 }
 
 test "pinning today's stops doesn't change who goes without" with scenarios {
@@ -65,7 +91,7 @@ test "every plan has the assignments that it gets with just its stops pinned" (s
   for outcome in outcomes.choose(city, max(city.pinned_count(), 1), extra: 9) {
     for found in [outcome.chosen, outcome.without else outcome.chosen] {
       var pinned = City { ..found.city }
-      for host in found.stops { pinned.hosts[host].is_pinned = true }
+      for at in found.stops { pinned.hosts[at].is_pinned = true }
       expect by_host(found)
         == by_host(outcomes.choose(pinned, found.stops.size, extra: 0)[0].chosen)
     }
