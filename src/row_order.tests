@@ -2,7 +2,7 @@ import server/scenarios { CommandResult }
 import ./city { City, Families }
 import ./command { expect_run, printed_rows }
 import ./outcomes
-import ./report { gains }
+import ./report/extra_stops { gains }
 import ./report/plan_tables { describe }
 import ./towns { home, host }
 

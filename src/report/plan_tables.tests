@@ -1,5 +1,5 @@
-import ../report { cost_of_minimums }
 import ../towns { home, host, promised }
+import ./comparison { cost_of_minimums }
 
 test "a plan lists its stops, its assignments, and why each family is unserved" {
   city = City {

@@ -4,7 +4,7 @@ import ../command {
   add_skipped_hosts, coordinates, expect_run, skip_options, with_tool, write_sheets,
 }
 import ../geo { Point }
-import ../towns
+import ../towns { home, host }
 
 const citywide_homes = """
   name,latitude,longitude,families
@@ -47,6 +47,17 @@ fn count_ways(total: Int, count: Int) -> Int {
   var ways = 1
   for chosen in 0..count { ways = ways * (total - chosen) / (chosen + 1) }
   ways
+}
+
+test "one stop is warned of if there are over 20,000 hosts for it" {
+  hosts = List.filled(each(20_000, 20_001), host(0, 9))
+  city = Frozen.of(City { neighborhoods: [home(0, 1)], hosts, max_trip: 1 })
+  expect warning([Plan.new(city, [0])])
+    == if hosts.size == 20_000 {
+      ""
+    } else {
+      "\nBetter hosts may exist for 1 stop, since there are over 20,000 ways to choose them.\n"
+    }
 }
 
 test "the report warns of the priced plans that have too many ways to choose" with scenarios {
@@ -249,8 +260,8 @@ test "the last line covers just the plans that have over 20,000 ways to choose" 
   (unpinned, pinned) = each((16, 1), (17, 0), (18, 2))
   (stops, extra) = (pinned + each(6, 8, 9, 12), each(0, 1, 20))
   var city = City {
-    neighborhoods: [towns.home(0, 9)],
-    hosts: List.filled_by(unpinned + pinned, at => towns.host(at, 9, is_pinned: at >= unpinned)),
+    neighborhoods: [home(0, 9)],
+    hosts: List.filled_by(unpinned + pinned, at => host(at, 9, is_pinned: at >= unpinned)),
     max_trip: 3,
   }
 
