@@ -3,6 +3,7 @@ import csv
 import unicode
 import ./city { Families, Host, Neighborhood }
 import ./geo { Point }
+import ./spelling { as_key, as_name, as_value }
 
 pub type Percent = Int where 0 <= it <= 100, "has to be from 0 to 100"
 
@@ -37,7 +38,7 @@ fn check_neighborhood_header(header: Row) {
   } else if header.headings.find_where(heading => heading.starts_with("min")) is some(position) {
     fail mistake(
       header,
-      "\"{visible(header.cells[position])}\" may be a misspelling, "
+      "\"{as_value(header.cells[position])}\" may be a misspelling, "
         + "so rename it or add a \"minimum\" column",
     )
   }
@@ -78,7 +79,7 @@ fn read_places<T: Owned>(
   var reader = csv.reader(text, ',')
   if not next_filled_row(edit reader) { fail Mistake { line: 1, message: "the file is blank" } }
   written = copy reader.row
-  headings = written.map(heading => name_key(heading))
+  headings = written.map(heading => as_key(heading))
   header = Row { line: reader.line, headings, cells: written }
   refuse_swallowed_rows(header)
   require_columns(header, ["name", "latitude", "longitude"])
@@ -92,15 +93,15 @@ fn read_places<T: Owned>(
       fail malformed(csv.ParseError { line: row.line, kind: :wrong_cell_count })
     }
 
-    name = cell_as_written(row, "name")
-    key = name_key(name)
+    name = row.cells[position_of(row, "name")]
+    key = as_key(name)
     if key.is_empty() { fail mistake(row, "the name is blank") }
     if lines_by_name.get(key) is some(line) {
-      fail mistake(row, "\"{name}\" is already on line {line}")
+      fail mistake(row, "\"{unicode.trim(name)}\" is already on line {line}")
     }
 
     lines_by_name[key] = row.line
-    places.push(make(row, single_spaced(name), point(row)))
+    places.push(make(row, as_name(name), point(row)))
   }
 
   if places.is_empty() { fail mistake(header, "there are no rows below the header") }
@@ -111,7 +112,7 @@ fn read_places<T: Owned>(
 // Moves to the next row that has anything in it. Returns false if there's none.
 fn next_filled_row(edit reader: csv.Reader) -> Bool {
   while (reader.next() catch e { fail malformed(e) }) {
-    if not reader.row.all(value => visible(value).is_empty()) { return true }
+    if not reader.row.all(value => as_value(value).is_empty()) { return true }
   }
 
   false
@@ -185,28 +186,11 @@ fn is_pinned(row: Row) -> Bool {
   }
 }
 
-// Pasted text often brings characters that can't be seen. This leaves them out, and puts one plain
-// space between words.
-fn visible(text: Str) -> Text {
-  seen = unicode.split_where(text, character => unicode.is_default_ignorable(character)).join("")
-  unicode.words(seen).join(" ")
-}
+fn cell(row: Row, column: Str) -> Text { as_value(row.cells[position_of(row, column)]) }
 
-// Puts one plain space between a name's words. Unlike `visible`, it leaves the words as they're
-// written, since some scripts need their invisible joiners.
-fn single_spaced(name: Str) -> Text {
-  unicode.words(name).filter(word => not visible(word).is_empty()).join(" ")
-}
-
-// Names are the same if their keys are.
-pub fn name_key(name: Str) -> Text { unicode.name_key(visible(name)) }
-
-fn cell(row: Row, column: Str) -> Text { visible(cell_as_written(row, column)) }
-
-fn cell_as_written(row: Row, column: Str) -> Str {
-  position = row.headings.find_where(heading => heading == column)
+fn position_of(row: Row, column: Str) -> Size {
+  row.headings.find_where(heading => heading == column)
     else panic("the header was checked for this column")
-  unicode.trim(row.cells[position])
 }
 
 fn bad_cell(row: Row, column: Str, expected: Str) -> Mistake {

@@ -448,7 +448,7 @@ test "a name as it's read is still the same name, so --skip takes it" (words: Li
   var sheet = csv.Writer.for_programs(',')
   sheet.write_row([written, "0", "0", "1", ""])
   name = hosts(host_header + sheet.take_text(), none)[0].name
-  expect name_key(name) == name_key(written)
+  expect as_key(name) == as_key(written)
   expect not ["\n", "\r", "\t", "  "].any(gap => name.contains(gap))
 }
 

@@ -1,7 +1,7 @@
 // Sets aside the hosts that can't take the van this week, before any stops are chosen.
 import ./city { Host }
-import ./input { name_key }
 import ./plan { Plan }
+import ./spelling { as_key }
 
 // The name is as it was given if it isn't listed, and as the sheet spells it if it's pinned.
 pub type Problem = not_listed(Text) | pinned(Text)
@@ -16,7 +16,7 @@ pub fn Problem.message(self) -> Text {
 pub data Split { remaining: List<Host>, skipped: List<Host> }
 
 pub spec fn is_named(host: Host, names: [Text]) -> Bool {
-  any name in names { name_key(name) == name_key(host.name) }
+  any name in names { as_key(name) == as_key(host.name) }
 }
 
 pub spec fn avoids(chosen: Plan, names: [Text]) -> Bool {
@@ -26,7 +26,7 @@ pub spec fn avoids(chosen: Plan, names: [Text]) -> Bool {
 // Both lists keep the order of the rows.
 pub fn split(listed: [Host], names: [Text]) -> Split {
   spec are_listed = every name in names {
-    any host in listed { name_key(host.name) == name_key(name) }
+    any host in listed { as_key(host.name) == as_key(name) }
   }
 
   claim succeeds
@@ -46,25 +46,25 @@ pub fn split(listed: [Host], names: [Text]) -> Split {
     }
   }
 
-  listed_keys = Set.of(listed.map(host => name_key(host.name)))
+  listed_keys = Set.of(listed.map(host => as_key(host.name)))
   for name in names {
-    if not listed_keys.has(name_key(name)) { fail Problem.not_listed(name) }
+    if not listed_keys.has(as_key(name)) { fail Problem.not_listed(name) }
   }
 
-  keys = Set.of(names.map(name => name_key(name)))
-  prove every host in listed { keys.has(name_key(host.name)) == is_named(host, names) }
-  proof filter_same(listed, host => keys.has(name_key(host.name)), host => is_named(host, names))
+  keys = Set.of(names.map(name => as_key(name)))
+  prove every host in listed { keys.has(as_key(host.name)) == is_named(host, names) }
+  proof filter_same(listed, host => keys.has(as_key(host.name)), host => is_named(host, names))
   proof filter_same(
     listed,
-    host => not keys.has(name_key(host.name)),
+    host => not keys.has(as_key(host.name)),
     host => not is_named(host, names),
   )
-  skipped = listed.filter(host => keys.has(name_key(host.name)))
+  skipped = listed.filter(host => keys.has(as_key(host.name)))
 
   // A pinned host always has a stop and a skipped one never does, so no plan could do both.
   for host in skipped {
     if host.is_pinned { fail Problem.pinned(host.name) }
   }
 
-  Split { remaining: listed.filter(host => not keys.has(name_key(host.name))), skipped }
+  Split { remaining: listed.filter(host => not keys.has(as_key(host.name))), skipped }
 }
