@@ -13,8 +13,10 @@ pub Mistake is Shown {
   fn text(self) -> Text { "line {@line}: {@message}" }
 }
 
-// The headings are trimmed and in lower case.
-data Row { line: Size, headings: [Text], cells: [Text] }
+// `headings` are as they're written, and `columns` has their keys.
+data Header { line: Size, headings: List<Text>, columns: List<Text> }
+
+data Row { line: Size, header: read Header, cells: [Text] }
 
 // A neighborhood's minimum is the larger of its own and this share of its families.
 pub fn neighborhoods(text: Str, min_share: Percent = 0) -> List<Neighborhood> {
@@ -29,16 +31,16 @@ pub fn neighborhoods(text: Str, min_share: Percent = 0) -> List<Neighborhood> {
   })
 }
 
-fn check_neighborhood_header(header: Row) {
-  require_columns(header, ["families"])
+fn check_neighborhood_header(header: Header) {
+  header.require_columns(["families"])
 
-  // This column is optional, so a misspelled heading would drop its promises.
-  if has_column(header, "minimum") {
-    require_columns(header, ["minimum"])
-  } else if header.headings.find_where(heading => heading.starts_with("min")) is some(position) {
+  // The column of minimums is optional, so a misspelled heading would drop its promises.
+  if header.has("minimum") {
+    header.refuse_repeat("minimum")
+  } else if header.columns.find_where(column => column.starts_with("min")) is some(position) {
     fail mistake(
-      header,
-      "\"{as_value(header.cells[position])}\" may be a misspelling, "
+      header.line,
+      "\"{as_value(header.headings[position])}\" may be a misspelling, "
         + "so rename it or add a \"minimum\" column",
     )
   }
@@ -61,7 +63,7 @@ pub fn hosts(text: Str, van_load: Families?) -> List<Host> {
   // Both columns are required even if they're blank, or a misspelled heading would unpin a stop.
   read_places(
     text,
-    header => require_columns(header, ["capacity", "pinned"]),
+    header => header.require_columns(["capacity", "pinned"]),
     (row, name, at) => {
       Host { name, at, capacity: capacity(row, van_load), is_pinned: is_pinned(row) }
     },
@@ -72,39 +74,40 @@ pub fn hosts(text: Str, van_load: Families?) -> List<Host> {
 // `make`.
 fn read_places<T: Owned>(
   text: Str,
-  check_header: fn(Row) fails Mistake,
+  check_header: fn(Header) fails Mistake,
   make: fn(Row, Str, Point) -> T fails Mistake,
 ) -> List<T> {
   // `csv.named_reader` would refuse blank rows and repeated headings, which are to be ignored.
   var reader = csv.reader(text, ',')
   if not next_filled_row(edit reader) { fail Mistake { line: 1, message: "the file is blank" } }
-  written = copy reader.row
-  headings = written.map(heading => as_key(heading))
-  header = Row { line: reader.line, headings, cells: written }
-  refuse_swallowed_rows(header)
-  require_columns(header, ["name", "latitude", "longitude"])
+  columns = reader.row.map(heading => as_key(heading))
+  header = Header { line: reader.line, headings: reader.row, columns }
+  refuse_swallowed_rows(header.line, header.headings, header.headings.size)
+  header.require_columns(["name", "latitude", "longitude"])
   check_header(header)
 
   var places = List<T>(), lines_by_name = Map<Text, Size>()
   while next_filled_row(edit reader) {
-    row = Row { line: reader.line, headings, cells: reader.row }
-    refuse_swallowed_rows(row)
-    if row.cells.size != headings.size {
+    row = Row { line: reader.line, header, cells: reader.row }
+    refuse_swallowed_rows(row.line, row.cells, header.headings.size)
+    if row.cells.size != header.headings.size {
       fail malformed(csv.ParseError { line: row.line, kind: :wrong_cell_count })
     }
 
-    name = row.cells[position_of(row, "name")]
+    name = row.cells[header.position("name")]
     key = as_key(name)
-    if key.is_empty() { fail mistake(row, "the name is blank") }
+    if key.is_empty() { fail mistake(row.line, "the name is blank") }
     if lines_by_name.get(key) is some(line) {
-      fail mistake(row, "\"{unicode.trim(name)}\" is already on line {line}")
+      fail mistake(row.line, "\"{unicode.trim(name)}\" is already on line {line}")
     }
 
     lines_by_name[key] = row.line
     places.push(make(row, as_name(name), point(row)))
   }
 
-  if places.is_empty() { fail mistake(header, "there are no rows below the header") }
+  if places.is_empty() {
+    fail mistake(header.line, "there are no rows below the header")
+  }
 
   places
 }
@@ -120,28 +123,36 @@ fn next_filled_row(edit reader: csv.Reader) -> Bool {
 
 // Two stray quote marks, such as ditto marks, make one cell of all that's between them. If they're
 // in the same column, the row still has a cell for each heading.
-fn refuse_swallowed_rows(row: Row) {
-  for value in row.cells {
-    if (value.has('\n') or value.has('\r')) and value.count(",") >= row.headings.size - 1 {
+fn refuse_swallowed_rows(line: Size, cells: [Text], heading_count: Size) {
+  for value in cells {
+    if (value.has('\n') or value.has('\r')) and value.count(",") >= heading_count - 1 {
       fail mistake(
-        row,
+        line,
         "a cell has a line break and enough commas for a row, so look for a stray quote mark",
       )
     }
   }
 }
 
-fn require_columns(header: Row, columns: [Str]) {
-  for column in columns {
-    found = header.headings.count(heading => heading == column)
-    if found == 0 { fail mistake(header, "there's no \"{column}\" column") }
-    if found > 1 {
-      fail mistake(header, "there's more than one \"{column}\" column")
-    }
+fn Header.require_columns(self, required: [Str]) {
+  for column in required {
+    if not @has(column) { fail mistake(@line, "there's no \"{column}\" column") }
+    @refuse_repeat(column)
   }
 }
 
-fn has_column(row: Row, column: Str) -> Bool { row.headings.any(heading => heading == column) }
+// Only the first would be read, so whatever the second says would be lost.
+fn Header.refuse_repeat(self, column: Str) {
+  if @columns.count(other => other == column) > 1 {
+    fail mistake(@line, "there's more than one \"{column}\" column")
+  }
+}
+
+fn Header.has(self, column: Str) -> Bool { @columns.any(other => other == column) }
+
+fn Header.position(self, column: Str) -> Size {
+  @columns.find_where(other => other == column) else panic("the header was checked for this column")
+}
 
 fn point(row: Row) -> Point {
   latitude = geo.parse_latitude(cell(row, "latitude"))
@@ -160,7 +171,7 @@ fn count(row: Row, column: Str) -> Families {
 }
 
 fn own_minimum(row: Row, families: Families) -> Families {
-  if not has_column(row, "minimum") or cell(row, "minimum").is_empty() { return 0 }
+  if not row.header.has("minimum") or cell(row, "minimum").is_empty() { return 0 }
   if cell(row, "minimum").to_int() is some(number) and 0 <= number <= families { return number }
   fail bad_cell(row, "minimum", "blank or a whole number from 0 to {families} (its families)")
 }
@@ -171,7 +182,7 @@ fn capacity(row: Row, van_load: Families?) -> Families {
 
   if cell(row, "capacity").is_empty() {
     return van_load
-      else fail mistake(row, "the capacity is blank, so fill it in or give --van-load")
+      else fail mistake(row.line, "the capacity is blank, so fill it in or give --van-load")
   }
 
   own = count(row, "capacity")
@@ -186,18 +197,14 @@ fn is_pinned(row: Row) -> Bool {
   }
 }
 
-fn cell(row: Row, column: Str) -> Text { as_value(row.cells[position_of(row, column)]) }
-
-fn position_of(row: Row, column: Str) -> Size {
-  row.headings.find_where(heading => heading == column)
-    else panic("the header was checked for this column")
-}
+// Every cell but the name is read as a value.
+fn cell(row: Row, column: Str) -> Text { as_value(row.cells[row.header.position(column)]) }
 
 fn bad_cell(row: Row, column: Str, expected: Str) -> Mistake {
-  mistake(row, "{column} should be {expected}, but is \"{cell(row, column)}\"")
+  mistake(row.line, "{column} should be {expected}, but is \"{cell(row, column)}\"")
 }
 
-fn mistake(row: Row, message: Str) -> Mistake { Mistake { line: row.line, message } }
+fn mistake(line: Size, message: Str) -> Mistake { Mistake { line, message } }
 
 fn malformed(cause: csv.ParseError) -> Mistake {
   Mistake { line: cause.line, message: "{cause.kind.message()}" }
