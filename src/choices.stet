@@ -1,30 +1,23 @@
 // Lists the ways to choose some of the hosts.
 import ./rules { ways }
 
-// Returns every way to choose `count` of the hosts, or none if there are more than `limit`. Those
-// that need a later host come after those that don't.
-pub fn list(hosts: [Size], count: Size, limit: Size) -> List<List<Size>>? {
-  require limit > 0
+// Returns every way to choose `count` of the hosts. Those that need a later host come after those
+// that don't. There can be far too many to list, so ask `are_over` first.
+pub fn list(hosts: [Size], count: Size) -> List<List<Size>> {
   proved require count <= hosts.size, hosts.all_distinct(host => host)
-  claim (result is none) == (ways(hosts.size, count) > limit)
-  claim if result is some(all) {
-    all.size == ways(hosts.size, count)
-      and (every choice in all { is_drawn_from(hosts, choice) and choice.size == count })
-      and is_complete(all, hosts, count)
-  }
+  claim result.size == ways(hosts.size, count)
+  claim every choice in result { is_drawn_from(hosts, choice) and choice.size == count }
+  claim is_complete(result, hosts, count)
 
   if count == 0 { return [[]] }
   var all = List<List<Size>>()
   for last in count - 1..hosts.size {
-    invariant all.size == ways(last, count) and all.size <= limit
+    invariant all.size == ways(last, count)
 
     // The choices that end before `last` are all listed.
     invariant is_complete(all, hosts[..last], count)
 
-    proof more_hosts_have_more_ways(last + 1, hosts.size, count)
-    earlier = try list(hosts[..last], count - 1, limit)
-    if all.size + earlier.size > limit { return none }
-    all += earlier.map(choice => choice + [hosts[last]])
+    all += list(hosts[..last], count - 1).map(choice => choice + [hosts[last]])
   }
 
   all
@@ -60,11 +53,4 @@ pub spec fn is_complete(all: [List<Size>], hosts: [Size], count: Int) -> Bool {
     picked = hosts.filter(host => wanted.has(host))
     if picked.size == count { all.has(picked) }
   }
-}
-
-proof fn more_hosts_have_more_ways(fewer: Int, more: Int, count: Int) {
-  require 0 <= fewer <= more
-  claim ways(fewer, count) <= ways(more, count)
-
-  if fewer < more { more_hosts_have_more_ways(fewer, more - 1, count) }
 }

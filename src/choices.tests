@@ -1,12 +1,14 @@
 fn first(count: Size) -> List<Size> { List.filled_by(count, host => Size(host)) }
 
 test "each choice is listed once, with the earlier hosts first" {
-  expect list([2, 4, 5, 9], 2, limit: 6) == [[2, 4], [2, 5], [4, 5], [2, 9], [4, 9], [5, 9]]
-  expect list([2, 4, 5, 9], 2, limit: 5) is none
-  expect list([2, 4], 0, limit: 1) == [[]] and list([2, 4], 2, limit: 1) == [[2, 4]]
+  expect list([2, 4, 5, 9], 2) == [[2, 4], [2, 5], [4, 5], [2, 9], [4, 9], [5, 9]]
+  expect not are_over(4, 2, limit: 6) and are_over(4, 2, limit: 5)
+  expect list([2, 4], 0) == [[]] and list([2, 4], 2) == [[2, 4]]
 }
 
-fn count_choices(hosts: Size, count: Size) -> Int? { list(first(hosts), count, 20_000)?.size }
+fn count_choices(hosts: Size, count: Size) -> Int? {
+  if are_over(hosts, count, 20_000) { none } else { list(first(hosts), count).size }
+}
 
 test count_choices {
   16, 8     => 12_870
@@ -27,5 +29,5 @@ test count_choices {
 test "counting the ways agrees with listing them" {
   hosts = each(0..=8)
   (count, limit) = (each(0..=hosts), each(1, 9, 10, 69, 70))
-  expect are_over(hosts, count, limit) == (list(first(hosts), count, limit) is none)
+  expect are_over(hosts, count, limit) == (list(first(hosts), count).size > limit)
 }

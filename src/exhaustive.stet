@@ -19,11 +19,13 @@ pub fn improve(found: Plan, before: [Size]) -> Plan {
     identical(result, found)
   }
 
+  if has_too_many_choices(found) { return found }
+
   city = found.city
   pins = plan.pinned_hosts(city)
   unpinned = plan.free_hosts(city, pins)
   proof splits_at_pins(city, found.stops, pins, unpinned)
-  candidates = choices.list(unpinned, found.stops.size - pins.size, max_choices) else return found
+  candidates = choices.list(unpinned, found.stops.size - pins.size)
 
   // Each plan that has to be made gives another ceiling, so most choices never need one.
   var best = found, ceilings: List<Ceiling> = [Ceiling.new(found)]
@@ -52,7 +54,8 @@ pub fn improve(found: Plan, before: [Size]) -> Plan {
   best
 }
 
-// Returns true if `improve` would leave this plan as it is, without considering the other choices.
+// The search and the report's warning both go by this, so the warning covers just the plans that
+// `improve` doesn't look at.
 pub fn has_too_many_choices(found: Plan) -> Bool {
   claim result == not has_few_choices(found.city, found.stops.size)
 
