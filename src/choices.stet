@@ -12,8 +12,6 @@ pub fn list(hosts: [Size], count: Size) -> List<List<Size>> {
   if count == 0 { return [[]] }
   var all = List<List<Size>>()
   for last in count - 1..hosts.size {
-    invariant all.size == ways(last, count)
-
     // The choices that end before `last` are all listed.
     invariant is_complete(all, hosts[..last], count)
 

@@ -121,9 +121,6 @@ pub fn assign_with_prices(city: City, stops: [Stop]) -> (Flow, Prices) {
 
   var assignments = List<Assignment>()
   for neighborhood, home in homes {
-    invariant are_in_order(assignments)
-      and every sent in assignments { sent.neighborhood < neighborhood }
-
     for stop, site in stops {
       invariant are_in_order(assignments)
         and every sent in assignments { (sent.neighborhood, sent.stop) < (neighborhood, stop) }

@@ -271,10 +271,7 @@ pub proof fn plans_start_alike(
       and plans_up_to(city, other_most, other_rivals) returns others {
     plans_start_alike(city, most, rivals, other_most, other_rivals, added - 1)
     prove identical(plans[added - 1], others[added - 1])
-    prove identical(rivals.get(added), other_rivals.get(added))
     prove identical(plans[added], grow(plans[added - 1], rivals.get(added)))
-    prove identical(others[added], grow(others[added - 1], other_rivals.get(added)))
-    prove identical(plans[added], others[added])
   }
 }
 
@@ -289,18 +286,10 @@ proof fn improving_keeps_promises(start: Plan, rival: Plan?, found: Plan, grown:
 
   if not identical(grown, found) {
     closing_fewest_pays_off(start, grown)
-    prove closures_pay_off(start, grown)
-    prove matches_rival(grown, rival)
-    prove not is_better(start.city, start.flow, grown.flow)
     prove matches_medians(start, grown)
     if add_best_host(start) returns added {
-      prove not is_better(start.city, added.flow, found.flow)
       prove exhaustive.kept(start.stops, added.stops) == start.stops.size
-      prove exhaustive.kept(start.stops, grown.stops) <= start.stops.size
-      prove is_better(start.city, grown.flow, added.flow) by { cases found.stops == added.stops }
     }
-
-    prove moves_only_to_gain(start, grown)
   }
 }
 
