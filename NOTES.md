@@ -25,10 +25,11 @@ One plan is better than another if it has less shortfall, then if it serves more
 - The same input always gives the same plan. Where rule 8 leaves equally good choices of hosts, the plan closes the fewest hosts of the plan with one stop fewer. Any other tie goes to the plan that was found first. The search by medians and swaps goes first, then the hosts of the plan with no minimums, and hosts are tried in the order of their rows.
 
 ### The report
-- Total miles cover only the served families. An average that ends in half a hundredth is rounded up, and with nobody served, an average or a longest trip is shown as "-".
+- Total miles cover only the served families. An average is rounded to the nearest hundredth, with a half going up. With nobody served, an average or a longest trip is shown as "-".
 - If every minimum is 0, however that comes about, the report says nothing of minimums.
 - The shortfall in the "Without" row is measured on the assignments that would be printed with no minimums, which take no account of them.
-- An extra stop's hosts are listed only if its plan is better than the one before. Open lines come before Close lines.
+- An extra stop's hosts are listed only if its plan is better than the one before, with the Open lines before the Close lines.
+- The Open lines, the Close lines, the skipped hosts and each neighborhood's assignments are in the order of the hosts' rows.
 - Skipped hosts are listed once each, and spelled as in the sheet, apart from their spacing.
 - Unserved families get the reason "only skipped hosts are within the limit" if some host is within it and all such hosts are skipped, whatever their capacities.
 

@@ -1,12 +1,66 @@
 # stops
 
-Places a diaper bank's few pickup stops at willing hosts, shares out the van's limited loads, and works out what each extra stop would gain. A plan first comes as near as it can to any minimums that neighborhoods are promised, then serves as many families as it can, and then makes their trips short. "Better" and "worse" below mean that order. "Short" means the least travel in all, so the longest trip matters only through `--max-trip`.
+A Detroit diaper bank can send its van to only a few pickup stops each week. This command helps the bank's staff choose them. You give it a sheet of neighborhoods and a sheet of willing hosts, such as churches and clinics. It tells you which hosts to use, where each neighborhood's families should go, who would be left out, and what one more stop would gain.
 
-## Running it
+It serves as many families as it can, and then keeps their total travel as low as it can. If you promise some neighborhoods a minimum, it puts those promises ahead of both. Where this page calls a plan better or worse, it goes by the same priorities.
+
+## Making a plan
+Save both sheets as UTF-8 CSV files with a header row, and give coordinates in decimal degrees. The folder example/ has a pair with made-up hosts and counts. The neighborhoods begin like this:
+
+    name,latitude,longitude,families
+    Brightmoor,42.3930,-83.2490,140
+    Warrendale,42.3480,-83.2290,160
+    Grandmont,42.3900,-83.2110,60
+
+The hosts begin like this:
+
+    name,latitude,longitude,capacity,pinned
+    Vernor Clinic,42.3130,-83.1190,,yes
+    Fenkell Church,42.4010,-83.2440,200,
+    Joy Road Center,42.3580,-83.2230,,
+
+A host with `yes` under `pinned` always gets a stop. Each stop gets its own van load, and serves at most that load or its host's capacity, whichever is smaller. A blank capacity means one van load.
+
+Build the command, and ask for four stops, with trips of up to 4 miles and supplies for 300 families at each:
+
     stet build -o tmp/stops
     tmp/stops example/neighborhoods.csv example/hosts.csv --stops 4 --max-trip 4 --van-load 300
 
-That prints the average and longest trips, each stop's load, where each neighborhood's families go, who is unserved and why, and then:
+It prints this report:
+
+    Plan for 4 stops (trips are in miles, one way)
+      Families served    1,060
+      Families unserved    280
+      Average trip        1.83
+      Longest trip        3.75
+      Trip limit          4.00
+
+    Stops
+      Host             Families  Capacity  Average  Longest  Pinned
+      Vernor Clinic         290       300     1.05     1.68  yes
+      Joy Road Center       300       300     2.10     3.75  no
+      Dexter Pantry         170       300     1.21     2.64  no
+      Gratiot Hall          300       300     2.67     3.41  no
+
+    Assignments
+      Neighborhood    Families  Trip  Stop
+      Brightmoor            80  3.75  Joy Road Center
+      Warrendale           160  1.00  Joy Road Center
+      Grandmont             60  2.83  Joy Road Center
+      Dexter-Linwood       110  0.43  Dexter Pantry
+      Springwells          170  0.61  Vernor Clinic
+      Chadsey Condon       120  1.68  Vernor Clinic
+      North End             60  2.64  Dexter Pantry
+      Banglatown           130  3.34  Gratiot Hall
+      Osborn               150  2.00  Gratiot Hall
+      Morningside           20  3.41  Gratiot Hall
+
+    Unserved
+      Neighborhood  Families  Why
+      Brightmoor          60  the stops within the limit are full
+      Bagley              70  no stop is within the limit
+      Islandview          50  no stop is within the limit
+      Morningside        100  the stops within the limit are full
 
     Gain from each extra stop
       Stops  Served  Unserved  Average  Longest  Total miles
@@ -21,28 +75,29 @@ That prints the average and longest trips, each stop's load, where each neighbor
       Stop 6 serves 60 more families, and saves 209.40 miles of travel.
         Open Fenkell Church
 
-Stops are listed in the order of the hosts' rows. Unpinned stops may move when one is added. To price one more stop with today's left where they are, pin them all. The same stops get the same assignments, whichever of them are pinned, so that doesn't change who goes without. The example's hosts and counts are made up.
+A trip is measured along a street grid, as miles north or south plus miles east or west, and not along real roads. Averages and longest trips cover only the families who are served. Stops and neighborhoods are listed in the order of their rows.
 
-| Option | |
+| Option | What it sets |
 |-|-|
-| `--stops N` | How many stops the van makes, counting the pinned ones. Required. |
-| `--max-trip MILES` | The longest one-way trip, with up to two decimal places. Required. |
-| `--van-load FAMILIES` | The most families that the van can supply at one stop. |
-| `--min-share PERCENT` | The share of its families that each neighborhood is promised, as a whole number from 0 to 100. The default is 0. |
-| `--extra N` | How many extra stops to price. The default is 2. |
-| `--skip HOST` | A host that can't take the van this week. Give it once for each such host. |
+| `--stops N` | This is how many stops the van makes, counting the pinned ones. It's required, and can't be more than the hosts or fewer than the pins. |
+| `--max-trip MILES` | This is the longest one-way trip, with up to two decimal places. It's required. |
+| `--van-load FAMILIES` | This is the most families that the van can supply at one stop. It's needed if any capacity is blank. |
+| `--min-share PERCENT` | This is the share of its families that each neighborhood is promised, as a whole number from 0 to 100. The default is 0. |
+| `--extra N` | This is how many extra stops to price, as far as the hosts go. The default is 2. |
+| `--skip HOST` | This is a host that can't take the van this week. Give it once for each such host. |
 
-Both files are UTF-8 CSV with a header row, and coordinates are in decimal degrees.
-- **Neighborhoods** have `name`, `latitude`, `longitude` and `families`, and may have `minimum`, which is blank or a whole number up to the row's families. With no `minimum` column, any heading that starts with "min" is refused, in case it's a misspelling. Case, spaces around it and invisible characters don't matter. To keep a column such as `minors`, rename it or add a `minimum` column, which may be blank. Other slips, such as `mnimum`, aren't noticed, and nor is any heading beside a `minimum` column.
-- **Hosts** have `name`, `latitude`, `longitude`, `capacity` and `pinned`. A stop serves at most its host's capacity or one van load, whichever is smaller, and a blank capacity means one van load. A host with `yes` under `pinned` always gets a stop.
+**If a few trips are long, try a lower `--max-trip`.** Only the total travel is kept low, so a few families may be sent far to save others a little. In the example with `--stops 6 --van-load 300`, a limit of 8 gives a longest trip of 6.82, and a limit of 6 serves as many with 4.97.
 
-The report shows any run of spaces, tabs and line breaks in a name as one space, and `--skip` takes that spelling. Other control characters, and codes that override the direction of text, are shown as `�`, so take those out of the sheet.
+**Unpinned stops may move when one is added.** To price one more stop with today's left where they are, pin them all. Pinning them doesn't change who goes without, but reordering a sheet can, since ties are settled by the order of the rows.
 
-**A stray quote mark could swallow a row,** as two ditto marks (`"`) in a column of notes do. So a cell anywhere in either sheet is refused if it has a line break and enough commas for a row, which is one fewer than the headings, or more. The message gives the line where its row starts. A real note like that is refused too, so take out its line breaks or some commas. Other cells may have line breaks or commas, so a swallowed row that was short of cells can go unnoticed.
+The command exits with 0 for a plan, even one that leaves families unserved or falls short of a minimum, with 2 for a mistake in the options or the files, and with 3 if the output can't be written. A closed pipe, as after `| head`, ends it quietly with 141.
 
-**A file that's cut off inside its last number can't be noticed.** If `30` ends as `3`, it's read as 3.
-
-It exits with 0 for a plan, even one that leaves families unserved or falls short of a minimum, with 2 for a mistake in the options or the files, and with 3 if the output can't be written. A closed pipe, as after `| head`, ends it quietly with 141.
+## Taking care with the sheets
+The command refuses a sheet in which it finds a mistake, and gives the line. These cases need your attention:
+- **A stray quote mark could swallow a row,** as two ditto marks (`"`) in a column of notes do. So a cell anywhere in either sheet is refused if it has a line break and enough commas for a row, which is one fewer than the headings, or more. The message gives the line where its row starts. A real note like that is refused too, so take out its line breaks or some commas. A swallowed row that was short of cells can still go unnoticed.
+- **A file that's cut off inside its last number can't be noticed.** If `30` ends as `3`, it's read as 3.
+- **A misspelled `minimum` heading could drop your promises.** So if the neighborhoods have no `minimum` column, any heading that starts with "min", in any case, is refused. To keep a column such as `minors`, rename it or add a `minimum` column, which may be blank. Other slips, such as `mnimum`, aren't noticed, and nor is any heading beside a `minimum` column.
+- **Some characters in a name can't be shown.** The report shows any run of spaces, tabs and line breaks as one space, and `--skip` takes that spelling. Other control characters, and codes that override the direction of text, are shown as `�`, so take those out of the sheet.
 
 ## Skipping a host for one week
 When a host can't take the van, leave its row in the sheet and give its whole name to `--skip`. Case, runs of spaces and invisible characters don't matter, and neither does naming it twice.
@@ -66,7 +121,7 @@ Every plan is chosen as if those rows weren't there, though a mistake in one is 
 A skip is refused, with exit 2, if the name isn't in the sheet or too few hosts remain for `--stops`. **A pinned host can't be skipped,** since a pinned stop never moves. To skip one, unpin it in the sheet for that week.
 
 ## Promising a minimum
-When loads run short, the nearest neighborhoods get everything. To promise every neighborhood a share of its families, rounded up, give `--min-share`. To promise one place a number, fill in its `minimum`. A neighborhood with both gets the larger.
+When loads run short, the nearest neighborhoods get everything. To promise every neighborhood a share of its families, rounded up, give `--min-share`. To promise one place a number, add a `minimum` column to the neighborhoods, and give that row a whole number up to its families. A blank cell promises nothing. A neighborhood with both gets the larger.
 
     tmp/stops example/neighborhoods.csv example/hosts.csv --stops 4 --max-trip 4 --van-load 300 --min-share 50 --extra 1
 
@@ -116,71 +171,36 @@ If any plan that's printed or priced has over 20,000 ways, the report ends with 
 
 That covers the "Without" plan too. It doesn't mean that better hosts do exist, only that not every choice was considered. **Be wary of a gain or a cost that involves those plans,** since other hosts might do as well without the extra stop. Pinning or skipping hosts leaves fewer ways.
 
-## How it plans
-A trip is measured along a street grid, as miles north or south plus miles east or west, and not along real roads.
+With too many ways, the command relies on a quicker search. It adds one stop at a time, moves each unpinned stop to a host near the weighted median of its families, and swaps hosts for as long as that helps. That can miss hosts that would serve more families or leave less shortfall.
 
-Starting from the pinned stops, it adds one stop at a time, at the host that helps most. Each time, it alternates between assigning families by least-cost flow and moving each unpinned stop to the weighted median of its users, and settles the stops on the nearest free hosts. It then swaps stops to other hosts while that helps, starting both from the settled hosts and from the earlier ones, and keeps the better plan. With minimums it also runs the whole search without them, and swaps from those hosts if they're better.
+## How long it takes
+On four cores, 8 stops and 2 extra take about 0.3 s for 200 neighborhoods and 16 or 60 hosts, and 3 to 7 s for 900 neighborhoods and 150 hosts. Minimums take two to six times as long. The time grows steeply with the stops, so 20 of them take about 30 s in a city of the larger size, and can take minutes with minimums.
 
-Within the limit above, it then goes through every choice of hosts, skipping those that can be shown to be no better. Of equally good choices, it takes one that closes the fewest hosts. Beyond the limit there's only the local search, so a better choice can exist, even one that has less shortfall or serves more families.
+## What you can rely on
+The checks and proofs start from the sheets as they were read and the trips as they were measured. They cover runs that finish, and don't rule out a crash.
 
-Last, each plan's families are assigned just as they would be if only its stops were pinned. Equally good assignments are settled by the order of the rows, so reordering a sheet can change who goes without.
-
-On four cores, 8 stops and 2 extra take about 0.3 s for 200 neighborhoods and 16 or 60 hosts, and 3 to 7 s for 900 and 150. Minimums take two to six times as long, which was at most 23 s in drawn cities of that larger size. The time grows steeply with the stops, and 20 of them take about 30 s in that city with no minimums, and 75 s with them.
-
-## What's proved, checked and tested
-The proofs start from the neighborhoods and hosts as they were read, and from each trip as it was measured. They cover runs that finish, and don't rule out a panic.
-
-**Checked on every plan as the program runs.** It's proved that no plan gets past the check if it breaks one of these, and the program would panic instead of printing it:
+**These are checked on every plan as the program runs.** It's proved that a plan that breaks one would stop the program instead of being printed.
 - Every family is assigned to one stop or counted as unserved.
-- No stop exceeds its capacity.
-- Nobody is assigned a trip beyond the limit.
-- No assignment to the same stops is better, so none has less shortfall. It follows that nobody goes without while a stop in reach has room, and that no stop takes a neighborhood past its minimum while another in its reach is short.
+- No stop is sent more families than its capacity, and nobody is sent beyond the trip limit.
+- There's no better way to assign the families to the same stops, so nobody goes without while a stop in reach has room.
 
-Wherever a rule below calls a plan better or worse, its proof rests on that check.
+**These are proved.** Those that compare plans rest on that check.
+- You get as many stops as you asked for, each at a different listed host. Every pinned host has one, and no skipped host does.
+- The trip limit is the one that you gave, no stop's capacity is above the van load, and no minimum is below your share.
+- Every plan has the best hosts, unless the report's last line warns of its number of stops.
+- An extra stop's plan is the one that you'd get by asking for that many stops, and it's never worse than the plan before.
+- An extra stop closes a host only if moving a newly opened stop back there would be worse.
+- The same stops get the same assignments, whichever of them are pinned.
+- The "Without" plan is the one that you'd get with no minimums, and the "With" plan is never worse.
+- The report's rows have those plans' own names and figures, in the order of your sheets. Its reasons for going unserved and its lists of hosts to open and close fit the plans too.
 
-**Proved of skips:**
-- No plan that's printed or priced has a stop at a skipped host, and that includes the "Without" plan.
-- Only the hosts that you name are skipped. Stops are chosen from all the others, which keep the order of their rows.
-- A name is refused just when it isn't in the sheet or its host is pinned, so a skip never drops a pin.
+**These are only tested.**
+- The options and every row of both sheets are read correctly and reach the planning, including the pins, capacities and minimums. Mistakes are refused with the right message and exit code.
+- Trips are measured correctly.
+- `--skip` matches the spellings that it should, and gives the same plans as deleting the host's row.
+- The check above never stops the program.
+- Beyond 20,000 ways, the search still finds good hosts.
+- The report's layout, headings, wording and decimals are right.
 
-Two things are only tested: which spellings count as the same name, and that skipping a host gives exactly the plans that deleting its row does.
-
-**Proved of the plans,** where "the hosts" are those that aren't skipped:
-- Stops are only at listed hosts, no host has two, and every pinned host has one.
-- The plan has as many stops as were asked for, and each extra plan has one more, as far as `--extra` and the hosts go. A number of stops from 1 up is refused only if there are too few hosts or too many pins.
-- The trip limit is the one that was given, no capacity is above the van load, and no minimum is below the share.
-- With 20,000 ways or fewer to choose a plan's hosts, no other choice is better, however its families are assigned.
-- The plan that's priced for an extra stop is the one that asking for that many stops gives.
-- An extra stop never makes the plan worse.
-- Two plans with the same stops have the same assignments, whichever stops are pinned, if the neighborhoods, their minimums, the limit and the hosts' places and capacities are the same. That includes the priced plans and the "Without" plan.
-- The "Without" plan has the hosts that the search gives with every minimum at 0, and however many ways there are, the "With" plan is never worse.
-
-**Proved of the step that adds a stop:**
-- It closes a host only if moving any one of the newly opened stops back there would be worse.
-- With 20,000 ways or fewer, no equally good choice closes fewer hosts.
-- Its plan is at least as good as the one that comes of moving stops to their medians, settling them and swapping.
-
-With no minimums, those three are proved of the plans in the report too. With minimums, it's only tested that the report uses this step's hosts.
-
-**Proved of moving the stops:**
-- The step that moves a stop puts it at a weighted median of its users, and the moving ends only when no such step would help an unpinned stop. Listing a stop's users, and the flows and scores of the choices that the local search merely tries, are only tested.
-- Each unpinned stop in turn settles on the nearest host that has no other stop.
-- The weighted median of positions along a line makes the total distance to them shortest.
-
-**Proved of the report:**
-- A run that exits with 0, other than for `--help`, has printed the report of those plans and nothing else.
-- Its tables have a row for each stop, each skipped host, each assignment, each neighborhood with unserved families, each one with a shortfall, each priced plan, and the plans with and without minimums, with that row's own names and figures.
-- The served and the unserved add up to all the families. Averages are right to the nearest hundredth, and they and the longest trips cover just the served families.
-- The reason that's picked for unserved families fits the hosts, skipped hosts and stops within their reach.
-- Each extra stop's remark gives the difference in shortfall, families and miles from the plan before. If it gains anything, there's a line for each host to open or close, and for no other.
-- Every plan that's printed or priced either has the best hosts, or has a number of stops in the range that the last line warns of. Both ends of that range are plans with over 20,000 ways, and with no such plan there's no line.
-- The stops, the skipped hosts, each neighborhood's assignments, the Open lines and then the Close lines are each in the order of the hosts' rows.
-
-These stop at the tables' cells, the remarks' lines and the two ends of the warning's range. Laying those out, writing miles as decimals, and the titles, headings and wording are only tested.
-
-**Only tested:**
-- The flow solver's answer always passes the check. It's also compared with trying every assignment, and with a general flow solver.
-- How good the local search's choice of hosts is, which is compared with trying every choice in small cities, and how other ties are broken.
-- Measuring trips, and reading the options and the files, including the pins, the hosts' own capacities and each neighborhood's minimum.
-- That no row is lost inside another's cell, that a heading like `minimums` is refused, and the spacing of names.
-- That every row that's read is passed on to the planning, and the message and exit code of each refusal.
+## Changing the program
+src/main.stet has the command's steps, and each other module begins by saying what it does. Tests are in the .tests file that's named for their subject, and NOTES.md has the rules that a change has to keep. Before you commit, run `stet prove --thorough` and `stet test --thorough --scripts`.
